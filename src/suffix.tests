@@ -1,0 +1,91 @@
+import ./stack
+
+// The tones of a suffix as a player would list them, such as "1 b3 5".
+fn formula(text: Str) -> Text {
+  found = parse(text) else return "unreadable"
+  resolved = stack.resolve(words.request(found)) catch _ { return "contradictory" }
+  resolved.tones
+    .map(tone => {
+      sign = if tone.sharps < 0 { "b" } else { "#" }
+      "{sign.repeat(tone.sharps.abs())}{tone.degree.number}"
+    })
+    .join(" ")
+}
+
+fn expect_formula(expected: Str, spellings: [Text]) {
+  for spelling in spellings { expect (spelling, formula(spelling)) == (spelling, expected) }
+}
+
+test "triads" {
+  expect_formula("1 3 5", ["", "maj", "M", "Maj", "major"])
+  expect_formula("1 b3 5", ["m", "-", "mi", "min", "MI", "Min", "minor", "−"])
+  expect_formula("1 b3 b5", ["dim", "°", "o", "mb5", "m(-5)"])
+  expect_formula("1 3 #5", ["aug", "+", "+5", "(#5)", "aug5"])
+  expect_formula("1 3 b5", ["(b5)", "-5"])
+}
+
+test "sixths" {
+  expect_formula("1 3 5 6", ["6", "maj6", "M6", "add6"])
+  expect_formula("1 3 5 6 9", ["6/9", "69", "6add9", "6(9)", "maj6/9"])
+  expect_formula("1 b3 5 6 9", ["m6/9", "-69"])
+}
+
+test "sevenths" {
+  expect_formula("1 3 5 b7", ["7", "dom7"])
+  expect_formula("1 b3 5 b7", ["m7", "-7", "mi7", "m(7)"])
+  expect_formula("1 3 5 7", ["maj7", "M7", "Δ", "Δ7", "^7", "ma7", "MA7", "7M", "maj(7)"])
+  expect_formula("1 b3 5 7", ["m(maj7)", "mM7", "-Δ", "m/maj7", "minmaj7", "m#7", "m(+7)"])
+  expect_formula("1 b3 b5 b7", ["m7b5", "-7-5", "ø", "ø7", "m7(♭5)"])
+  expect_formula("1 b3 b5 bb7", ["dim7", "°7", "o7", "7dim"])
+  expect_formula("1 3 #5 b7", ["7#5", "+7", "7+", "7+5", "aug7", "7aug"])
+}
+
+test "extensions" {
+  expect_formula("1 3 5 b7 9", ["9", "7(9)", "7/9", "7add9"])
+  expect_formula("1 3 5 7 9", ["maj9", "Δ9", "Δ(9)", "9maj7"])
+  expect_formula("1 3 5 b7 9 11", ["11"])
+  expect_formula("1 3 5 b7 9 13", ["13"])
+  expect_formula("1 b3 5 b7 9 11 13", ["-13"])
+  expect_formula("1 3 5 b7 13", ["7(13)"])
+}
+
+test "altered tones" {
+  expect_formula("1 3 5 b7 #9", ["7#9", "7+9", "7(#9)", "7♯9", "7/#9"])
+  expect_formula("1 3 5 b7 b9 #11", ["7b9#11", "7(b9,#11)", "7(b9, #11)", "7(b9)(#11)", "7-9+11"])
+  expect_formula("1 3 5 b7 b9 13", ["13b9"])
+  expect_formula("1 3 b7 b9 #9 #11 b13", ["7alt", "alt"])
+}
+
+test "a leading sign is the chord's quality" {
+  expect_formula("1 b3 5 b7 9", ["-9"])
+  expect_formula("1 3 #5 b7 9", ["+9"])
+  expect_formula("1 3 5 b9", ["(-9)"])
+}
+
+test "added, suspended and omitted tones" {
+  expect_formula("1 3 5 9", ["add9", "(9)", "(add 9)", "/9", "Madd9"])
+  expect_formula("1 b3 5 9", ["madd9", "m(add9)", "-(9)"])
+  expect_formula("1 2 3 5", ["2", "add2"])
+  expect_formula("1 4 5", ["sus", "sus4", "4"])
+  expect_formula("1 2 5", ["sus2"])
+  expect_formula("1 2 4 5", ["sus2sus4", "sus24"])
+  expect_formula("1 4 5 b7 9", ["9sus4", "9sus", "sus9"])
+  expect_formula("1 5", ["5", "no3", "(omit 3rd)"])
+  expect_formula("1 3 b7 9", ["9(no5)", "9omit5"])
+  expect_formula("3 5 b7 9", ["9(no root)"])
+}
+
+test "contradictions" {
+  expect_formula("contradictory", ["majmin", "mM", "majm7", "m(add3)", "m7sus4", "m(no3)"])
+  expect_formula("contradictory", ["7b5#5", "dimaug", "+b5", "dim(no5)", "5(b5)"])
+  expect_formula("contradictory", ["7maj7", "m7(maj7)", "maj7alt", "7(no7)"])
+  expect_formula("contradictory", ["9b9", "9#9", "11#11", "13b13", "add9no9"])
+}
+
+test "nonsense" {
+  expect_formula("unreadable", ["8", "77", "07", "7b", "7-", "add", "no", "add8", "7b11"])
+  expect_formula("unreadable", ["7(b9", "7b9)", "()", "7/", "/3", "/5", "/e", "7,,9"])
+  expect_formula("unreadable", ["mm", "oom", "lues", "7Bb9", "99999999999999999999"])
+}
+
+test "any text is read or refused without a crash" (text: Text) { _ = formula(text) }
