@@ -48,8 +48,9 @@ pub fn parse(text: Str) -> List<Word>? {
 
     reader.rest = reader.rest.trim_start()
     for word in try reader.next() {
-      if reader.found.has(word) { return none }  // This is a slip, or English such as "Boom".
-      reader.found.push(word)
+      // A tone may be mentioned twice, but a repeated quality is a slip, or English such as "Boom".
+      if reader.found.has(word) and word is not :add(_) | :omit(_) { return none }
+      reader.found.push_unique(word)
     }
 
     reader.rest = reader.rest.trim_start()
@@ -143,8 +144,7 @@ fn Reader.suspension(edit self) -> List<Word> {
   if tones.is_empty() { return [:suspended] }
 
   @is_past_head = true
-  if not @found.has(:omit(:third)) { tones.push(:omit(:third)) }  // Csus2sus4 says it twice.
-  tones
+  tones + [:omit(:third)]
 }
 
 fn Reader.eat_major(edit self) -> Bool {

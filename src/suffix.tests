@@ -66,7 +66,7 @@ test "added, suspended and omitted tones" {
   expect_formula("1 3 5 9", ["add9", "(9)", "(add 9)", "/9", "Madd9"])
   expect_formula("1 b3 5 9", ["madd9", "m(add9)", "-(9)"])
   expect_formula("1 2 3 5", ["2", "add2"])
-  expect_formula("1 4 5", ["sus", "sus4", "4"])
+  expect_formula("1 4 5", ["sus", "sus4", "4", "sus4(no3)"])
   expect_formula("1 2 5", ["sus2"])
   expect_formula("1 2 4 5", ["sus2sus4", "sus24"])
   expect_formula("1 4 5 b7 9", ["9sus4", "9sus", "sus9"])
