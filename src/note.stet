@@ -44,10 +44,11 @@ pub spec fn is_above(high: Note, low: Note, steps: Int, semitones: Int) -> Bool 
 pub spec fn piano_key(note: Note) -> Int { (note.letter().semitones + note.sharps()).floor_mod(12) }
 
 pub Note is Shown {
-  fn text(self) -> Text {
-    sign = if @sharps() < 0 { "b" } else { "#" }
-    "{@letter().symbol}{sign.repeat(@sharps().abs())}"
-  }
+  fn text(self) -> Text { "{@letter().symbol}{accidental(@sharps())}" }
+}
+
+pub fn accidental(sharps: Int) -> Text {
+  if sharps < 0 { "b".repeat(-sharps) } else { "#".repeat(sharps) }
 }
 
 const accidentals: List<(Text, Int)> = [
