@@ -61,6 +61,10 @@ const accidentals: List<(Text, Int)> = [
   ("𝄫", -2),
 ]
 
+pub fn starts_with_accidental(text: Str) -> Bool {
+  accidentals.any(((sign, _)) => text.starts_with(sign))
+}
+
 // Reads the note name that starts the text, and returns it with the text that follows. A name has
 // sharps or flats but never both, so `F#b9` is F# followed by `b9`.
 pub fn read_start(text: Str) -> (Note, Str)? {

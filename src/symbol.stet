@@ -1,0 +1,54 @@
+// A whole chord symbol: a root, what's stacked above it, and perhaps a separate bass note.
+import ./naming { Style }
+import ./note { Note }
+import ./stack { Contradiction, Stack }
+import ./suffix
+import ./words
+
+pub data Symbol { root: Note, body: Body, bass: Note? }
+
+// A contradictory suffix has no name in any style, so it's kept as it was written.
+pub type Body = playable(Stack) | contradictory(written: Text, Contradiction)
+
+// Returns none if the text isn't a chord symbol.
+pub fn parse(text: Str) -> Symbol? {
+  (upper, bass) = split_bass(text)
+  (root, written) = try note.read_start(upper)
+  request = words.request(try suffix.parse(written))
+  body = Body.playable(stack.resolve(request)) catch contradiction {
+    Body.contradictory(set_apart(written), contradiction)
+  }
+
+  Symbol { root, body, bass }
+}
+
+// Any other slash, as in C6/9, is part of the suffix.
+fn split_bass(text: Str) -> (Str, Note?) {
+  if text.cut_last('/') is (upper, some(after)) and note.parse(after) is some(bass) {
+    return (upper, bass)
+  }
+
+  (text, none)
+}
+
+// The b5 of F#b5#5 needs brackets, or it would become part of the root when that changes to G.
+fn set_apart(written: Str) -> Text {
+  if note.starts_with_accidental(written) { "({written})" } else { written }
+}
+
+pub fn Symbol.name(self, style: Style) -> Text {
+  middle: Text = match @body {
+    :playable(chord) => naming.suffix(chord, style)
+    :contradictory(written, _) => written
+  }
+
+  if @bass is some(bass) { "{@root}{middle}/{bass}" } else { "{@root}{middle}" }
+}
+
+// The notes of a chord, from its root up.
+pub fn notes(root: Note, chord: Stack) -> List<Note> {
+  claim result.size == chord.tones.size
+  claim every at, tone in chord.tones { tone.is_spelled(root, result[at]) }
+
+  chord.tones.map(tone => tone.above(root))
+}

@@ -1,0 +1,35 @@
+fn read(text: Str) -> Symbol { parse(text) else panic("can't read {text}") }
+
+fn spell(text: Str) -> Text {
+  symbol = read(text)
+  :playable(chord) = symbol.body else return "contradictory"
+  notes(symbol.root, chord).map(each_note => "{each_note}").join(" ")
+}
+
+test "the spec's symbols" {
+  expect spell("Bb7#9") == "Bb D F Ab C#"
+  expect spell("F-7") == "F Ab C Eb"
+  expect spell("C6/9") == "C E G A D"
+  expect spell("D") == "D F# A"
+}
+
+test "a slash means a bass note only when a note name follows it" {
+  expect read(each("C6/9", "Cm/maj7", "C7/b9", "C7/#9", "C/Add9")).bass is none
+  expect read("C7/Bb").bass == Note(:b, -1)
+  expect read("C6/9/E") == Symbol { ..read("C6/9"), bass: Note(:e, 0) }
+}
+
+test "a slash before anything else isn't guessed at" {
+  expect parse(each("C/", "C/e", "C/H", "C/Bb7", "C/E/G", "/E")) is none
+}
+
+test "the root takes every accidental that it can" {
+  expect spell("Cb5") == "Cb Gb"
+  expect spell("C(b5)") == "C E Gb"
+  expect spell("F#b5") == "F# A# C"
+}
+
+test "a contradictory suffix is kept as written, and clear of the root" {
+  expect read("Cmin7sus4/G").name(:jazz) == "Cmin7sus4/G"
+  expect read("F#b5#5").name(:standard) == "F#(b5#5)"
+}
