@@ -1,0 +1,26 @@
+// Writes a symbol out, with a mark if it's contradictory or couldn't be read.
+import ./naming { Style }
+import ./symbol { Symbol }
+
+const contradictory_mark = "<!>"
+const unreadable_mark = "<?>"
+
+pub data Marked { text: Text, problem: Text? }
+
+// `reading` is none if `written` couldn't be read, and then it's kept as it was.
+pub fn write(written: Str, reading: Symbol?, style: Style) -> Marked {
+  claim (result.problem is none) == (reading is some(known) and known.body is :playable(_))
+
+  chord = reading else return Marked {
+    text: "{written}{unreadable_mark}",
+    problem: "unreadable, so left as it was",
+  }
+
+  match chord.body {
+    :playable(_) => Marked { text: chord.name(style), problem: none }
+    :contradictory(_, reason) => Marked {
+      text: "{chord.name(style)}{contradictory_mark}",
+      problem: "contradictory: {reason}",
+    }
+  }
+}
