@@ -1,15 +1,15 @@
 // A table with a row for each symbol: as it was given, as it's rewritten, and its notes.
 import unicode
 import ./marks
-import ./naming { Style }
+import ./part { Part }
 import ./report { Report }
 import ./symbol { Symbol }
 
-pub fn list(symbols: [Text], style: Style) -> Report {
+pub fn list(symbols: [Text], part: Part) -> Report {
   var rows = List<List<Text>>(), has_marks = false
   for written in symbols {
-    reading = symbol.parse(written)
-    marked = marks.write(written, reading, style)
+    reading = part.arrange(written)
+    marked = marks.write(written, reading, part.style)
     if marked.problem is not none { has_marks = true }
     rows.push([written, marked.text, marked.problem else spell(reading)])
   }

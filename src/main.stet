@@ -1,12 +1,16 @@
 // The command line. This is the only module that reads or prints anything.
 import cli
 import io
+import ./horn { Horn }
 import ./listing
 import ./naming { Style }
+import ./part { Part }
 import ./report { Report }
 
-// Spells out chord symbols.
+// Spells out chord symbols, and transposes them for each horn.
 data Options {
+  from: Horn = :c,  // the key of the instrument that the chords are written for: C, Bb or Eb
+  to: Horn = :c,  // the key of the instrument to rewrite them for: C, Bb or Eb
   style: Style = :standard,  // standard writes Cm7 and Cmaj7, and jazz writes C-7 and CΔ7
   command: Command,
 }
@@ -16,14 +20,17 @@ type Command =
 
 type Symbols = List<Text> where it.size > 0
 
-Options is cli.Cli { style as "-s --style", command as "COMMAND" }
+Options is cli.Cli {
+  from as "-f --from KEY", to as "-t --to KEY", style as "-s --style", command as "COMMAND"
+}
 
 const exit_marked: u8 = 1
 const exit_output_lost: u8 = 3
 
 fn run(options: Options) -> Report {
+  part = Part { from: options.from, to: options.to, style: options.style }
   match options.command {
-    :spell(symbols) => listing.list(symbols, options.style)
+    :spell(symbols) => listing.list(symbols, part)
   }
 }
 

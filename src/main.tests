@@ -29,8 +29,16 @@ test "spell marks what it can't spell, and says why" with scenarios {
   })
 }
 
+test "spell transposes for a horn" with scenarios {
+  with_tool(() => {
+    expect run_command("spell --to Bb F-7").stdout == "F-7  Gm7  G Bb D F\n"
+    expect run_command("--from eb spell G7/B").stdout == "G7/B  Bb7/D  Bb D F Ab over D\n"
+  })
+}
+
 test "a wrong command line exits with 2" with scenarios {
   with_tool(() => {
-    expect run_command(each("", "spell", "spell C --style baroque")).exit_code == 2
+    expect run_command(each("", "spell", "spell C --style baroque", "spell C --to F")).exit_code
+      == 2
   })
 }

@@ -1,0 +1,72 @@
+// Transposes symbols between instruments pitched in different keys.
+import ./note { Note }
+import ./symbol { Symbol }
+import ./tone { Tone }
+
+// A horn is named for the note that sounds when its player reads a C. So its part is written above
+// concert pitch, by this many fifths.
+pub table Horn | key: Str | fifths: Int {
+  c            | "C"      | 0
+  b_flat       | "Bb"     | 2
+  e_flat       | "Eb"     | 3
+}
+
+pub Horn is Shown {
+  fn text(self) -> Text { @key }
+}
+
+pub Horn is FromText {
+  misfit = "must be C, Bb or Eb"
+
+  fn read(text: Str) -> Horn? {
+    key = text.lower_ascii().replace("-flat", "b").replace("♭", "b")
+    Horn.all.first_where(horn => horn.key.equals_no_case_ascii(key))
+  }
+}
+
+// Only the root and the bass move, since every other note is spelled from the root.
+pub fn transpose(chord: Symbol, from: Horn, to: Horn) -> Symbol {
+  claim result.body == chord.body
+  claim sound_alike(chord.root, from, result.root, to)
+  claim (result.bass is none) == (chord.bass is none)
+  claim if chord.bass is some(before) and result.bass is some(after) {
+    sound_alike(before, from, after, to)
+  }
+
+  fifths = to.fifths - from.fifths
+  Symbol {
+    ..chord,
+    root: chord.root.moved(fifths),
+    bass: chord.bass.map(bass => bass.moved(fifths)),
+  }
+}
+
+// How many letters and semitones below its part a horn sounds: a major 2nd, or a major 6th.
+spec fn sounds_lower_by(horn: Horn) -> (Int, Int) {
+  match horn {
+    :c => (0, 0)
+    :b_flat => (1, 2)
+    :e_flat => (5, 9)
+  }
+}
+
+// Whether two players who read these notes play the same concert note, in letter and in pitch.
+spec fn sound_alike(one: Note, one_horn: Horn, other: Note, other_horn: Horn) -> Bool {
+  (one_steps, one_semitones) = sounds_lower_by(one_horn)
+  (other_steps, other_semitones) = sounds_lower_by(other_horn)
+  note.is_above(other, one, other_steps - one_steps, other_semitones - one_semitones)
+}
+
+pub proof fn transposing_back_restores(chord: Symbol, from: Horn, to: Horn) {
+  claim transpose(transpose(chord, from, to), to, from) == chord
+}
+
+// No player is out of tune with the band, on any tone of any chord.
+pub proof fn every_tone_sounds_alike(chord: Symbol, from: Horn, to: Horn, played: Tone) {
+  claim sound_alike(
+    played.above(chord.root),
+    from,
+    played.above(transpose(chord, from, to).root),
+    to,
+  )
+}
