@@ -12,6 +12,7 @@ data Options {
   from: Horn = :c,  // the key of the instrument that the chords are written for: C, Bb or Eb
   to: Horn = :c,  // the key of the instrument to rewrite them for: C, Bb or Eb
   style: Style = :standard,  // standard writes Cm7 and Cmaj7, and jazz writes C-7 and CΔ7
+  respell: Bool,  // use easier names, such as Eb7 for D#7, which may not transpose back exactly
   command: Command,
 }
 
@@ -21,14 +22,18 @@ type Command =
 type Symbols = List<Text> where it.size > 0
 
 Options is cli.Cli {
-  from as "-f --from KEY", to as "-t --to KEY", style as "-s --style", command as "COMMAND"
+  from as "-f --from KEY",
+  to as "-t --to KEY",
+  style as "-s --style",
+  respell as "-r --respell",
+  command as "COMMAND"
 }
 
 const exit_marked: u8 = 1
 const exit_output_lost: u8 = 3
 
 fn run(options: Options) -> Report {
-  part = Part { from: options.from, to: options.to, style: options.style }
+  part = Part { from: options.from, to: options.to, style: options.style, respell: options.respell }
   match options.command {
     :spell(symbols) => listing.list(symbols, part)
   }

@@ -36,6 +36,13 @@ test "spell transposes for a horn" with scenarios {
   })
 }
 
+test "a chord is respelled only on request" with scenarios {
+  with_tool(() => {
+    expect run_command("spell -t Eb 'F#7'").stdout == "F#7  D#7  D# F## A# C#\n"
+    expect run_command("spell -t Eb 'F#7' --respell").stdout == "F#7  Eb7  Eb G Bb Db\n"
+  })
+}
+
 test "a wrong command line exits with 2" with scenarios {
   with_tool(() => {
     expect run_command(each("", "spell", "spell C --style baroque", "spell C --to F")).exit_code

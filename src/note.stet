@@ -43,6 +43,10 @@ pub spec fn is_above(high: Note, low: Note, steps: Int, semitones: Int) -> Bool 
 
 pub spec fn piano_key(note: Note) -> Int { (note.letter().semitones + note.sharps()).floor_mod(12) }
 
+pub proof fn a_fifth_is_seven_keys(note: Note) {
+  claim piano_key(note) == (7 * note.fifths).floor_mod(12)
+}
+
 pub Note is Shown {
   fn text(self) -> Text { "{@letter().symbol}{accidental(@sharps())}" }
 }
