@@ -1,0 +1,99 @@
+// Splits a line of a chart into bar lines, words that should be chords, and everything else.
+import scan { Scanner }
+
+pub type Kind = bar | word | other
+pub data Piece { kind: Kind, text: Str }
+
+const bar_signs = ascii_set("|:")
+const punctuation = ascii_set("()[],")
+const brackets_and_bars = ascii_set("[]|")
+const group_enders = ascii_set("()[]|:")
+const after_word = ascii_set("/,")  // C7/// has three beat marks, and isn't a slash chord.
+const beat_marks = "%/.-_=*~𝄎𝄋𝄌𝄐"
+
+const directions: List<Text> = [
+  "n.c.", "n.c", "nc", "d.c.", "d.s.", "al", "to", "coda", "fine", "tacet",
+]
+
+// The pieces' texts add up to the line.
+pub fn split(line: Str) -> List<Piece> {
+  var pieces = List<Piece>(), rest = line
+  while not rest.is_empty() {
+    piece = first_piece(rest)
+    pieces.push(piece)
+    rest = rest[piece.text.size..]
+  }
+
+  pieces
+}
+
+fn first_piece(text: Str) -> Piece {
+  var scanner = scan.new(text)
+  blanks = scanner.eat_chars_while(c => c.is_space())
+  if not blanks.is_empty() { return Piece { kind: :other, text: blanks } }
+
+  bar = scanner.eat_while(bar_signs)
+  if not bar.is_empty() {
+    return Piece { kind: if bar.has('|') { :bar } else { :other }, text: bar }
+  }
+
+  if scanner.eat("[") and eat_through(edit scanner, "]", brackets_and_bars) {
+    return Piece { kind: :other, text: scanner.text_since(0) }
+  }
+
+  if punctuation.has(text[0]) { return Piece { kind: :other, text: text[..1] } }
+
+  whole = first_word(text)
+  word = whole.trim_end_chars(after_word)
+  if word.is_empty() { return Piece { kind: :other, text: whole } }
+  Piece { kind: if is_sign(word) { :other } else { :word }, text: word }
+}
+
+// A word runs to the next blank, unless that's inside its own brackets, as in C7(b9, #11).
+fn first_word(text: Str) -> Str {
+  var scanner = scan.new(text), depth = 0, has_mark = false
+  while scanner.peek() is some(c) {
+    if c.is_space() {
+      // A word that was marked for an unclosed bracket mustn't swallow its neighbors next time.
+      if depth == 0 or has_mark or not eat_through(edit scanner, ")", group_enders) { break }
+      depth -= 1
+      continue
+    }
+
+    match c {
+      '|' | ':' | '[' | ']' => break
+      ')' if depth == 0 => break
+      ')' => depth -= 1
+      '(' => depth += 1
+      '<' => has_mark = true
+      else => {}
+    }
+
+    _ = scanner.next()
+  }
+
+  scanner.text_since(0)
+}
+
+// Moves past the next of the `stops` if it's `closer`, and otherwise stays where it is.
+fn eat_through(edit scanner: Scanner, closer: Str, stops: AsciiSet) -> Bool {
+  var ahead = copy scanner
+  _ = ahead.eat_until_one_of(stops)
+  if not ahead.eat(closer) { return false }
+  scanner = ahead
+  true
+}
+
+// Whether a word is one of the usual signs that stand among chords, such as %, N.C., 4/4, 1. or x2.
+fn is_sign(word: Str) -> Bool {
+  word.chars.all(c => beat_marks.contains("{c}"))
+    or directions.any(direction => word.equals_no_case_ascii(direction))
+    or (word.cut('/') is (beats, some("2" | "4" | "8" | "16")) and is_number(beats))
+    or is_number(
+      word.strip_suffix(".") else word.strip_suffix("x") else word.strip_prefix("x") else ""
+    )
+}
+
+fn is_number(text: Str) -> Bool {
+  not text.is_empty() and text.bytes.all(byte => byte.is_digit())
+}
