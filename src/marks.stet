@@ -24,3 +24,8 @@ pub fn write(written: Str, reading: Symbol?, style: Style) -> Marked {
     }
   }
 }
+
+// A mark from an earlier run is dropped, so that the symbol is judged afresh.
+pub fn remove(word: Str) -> Str {
+  word.strip_suffix(contradictory_mark) else word.strip_suffix(unreadable_mark) else word
+}

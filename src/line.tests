@@ -1,0 +1,35 @@
+fn chords(text: Str) -> List<Text> {
+  read(text).pieces.filter(piece => piece.kind == :word).map(piece => "{piece.text}")
+}
+
+test "every word on a line with a bar is meant as a chord" {
+  expect chords("| A | closer walk |") == ["A", "closer", "walk"]
+}
+
+test "comments and titles have no chords" {
+  expect chords(each("# A | C7 |", "  #C7", "Title: C7 Blues")) == []
+}
+
+test "a label isn't a chord, but what follows it is" {
+  expect chords("A: C7 F7") == ["C7", "F7"]
+  expect chords("A:| C7") == ["A", "C7"]
+  expect chords("Key: F minor") == ["F"]
+}
+
+test "prose has no chords" {
+  line = read(each("Bridge", "Tempo: 120", "Second Line", "Just a closer walk with thee"))
+  expect line.pieces.size == 1 and line.pieces[0].kind == :other
+  expect line.passed_over is none
+}
+
+test "a possible chord in prose is noticed" {
+  expect chords("Go to the Mardi Gras") == []
+  expect read("Go to the Mardi Gras").passed_over == "Go"
+}
+
+test "a line with no bar is music if it has an unmistakable chord, or mostly chords" {
+  expect chords("Bb7 vamp until cue") == ["Bb7", "vamp", "until", "cue"]
+  expect chords("C F Gmim") == ["C", "F", "Gmim"]
+  expect chords("H7") == ["H7"]
+  expect chords("c am") == ["c", "am"]
+}
