@@ -1,6 +1,8 @@
 // The command line. This is the only module that reads or prints anything.
 import cli
 import io
+import system
+import ./chart
 import ./horn { Horn }
 import ./listing
 import ./naming { Style }
@@ -17,7 +19,8 @@ data Options {
 }
 
 type Command =
-  | spell(symbols: Symbols)  // list the notes of these symbols
+  | spell(symbols: Symbols)       // list the notes of these symbols
+  | chart(file: cli.FileOrDash?)  // rewrite a chart, from a file or standard input
 
 type Symbols = List<Text> where it.size > 0
 
@@ -29,22 +32,39 @@ Options is cli.Cli {
   command as "COMMAND"
 }
 
+type NotText {}
+
 const exit_marked: u8 = 1
+const exit_cannot_read: u8 = 2
 const exit_output_lost: u8 = 3
+
+fn read_chart(file: cli.FileOrDash?) -> Text {
+  path = if file is some(named) { named.path() } else { none }
+  text = io.reader_or_stdin(path).read_all().into_text() else fail NotText {}
+  text.trim_prefix("\u{feff}")  // Some editors start a file with a byte-order mark.
+}
 
 fn run(options: Options) -> Report {
   part = Part { from: options.from, to: options.to, style: options.style, respell: options.respell }
   match options.command {
     :spell(symbols) => listing.list(symbols, part)
+    :chart(file) => chart.rewrite(read_chart(file), part)
   }
 }
 
 fn main() -> u8 {
   options = cli.read<Options>("chords") catch e { return cli.report(e) }
-  report = run(options)
+  report = run(options) catch e {
+    return match e {
+      NotText(_) => io.report(exit_cannot_read, "chords: the chart isn't UTF-8 text")
+      io.Error(reason) => io.report(exit_cannot_read, "chords: {reason}")
+    }
+  }
+
   io.with_stdout(print => print(report.output)) catch e {
     return io.report(exit_output_lost, "chords: the output is incomplete: {e}")
   }
 
+  for message in report.messages { Log.line("chords: {system.unquoted_line(message)}") }
   if report.has_marks { exit_marked } else { 0 }
 }

@@ -1,7 +1,9 @@
 // These tests run the real main on a simulated machine.
 import server/scenarios { CommandResult, run_command }
 
-fn with_tool(scene: fn()) { scenarios.run(main, autostart: false, files: [], scene) }
+fn with_tool(scene: fn()) {
+  scenarios.run(main, autostart: false, files: [("tune", "| Bb7#9 | F-7 | C6/9 |\n")], scene)
+}
 
 test "spell lists each symbol's notes" with scenarios {
   stdout = """
@@ -40,6 +42,33 @@ test "a chord is respelled only on request" with scenarios {
   with_tool(() => {
     expect run_command("spell -t Eb 'F#7'").stdout == "F#7  D#7  D# F## A# C#\n"
     expect run_command("spell -t Eb 'F#7' --respell").stdout == "F#7  Eb7  Eb G Bb Db\n"
+  })
+}
+
+test "chart rewrites a file or standard input" with scenarios {
+  with_tool(() => {
+    expect run_command("chart tune --to Eb") == CommandResult { stdout: "| G7#9 | Dm7 | A6/9 |\n" }
+    expect run_command("chart -s jazz", input: "\u{feff}Cm7b5") == CommandResult { stdout: "Cø7" }
+    expect run_command("chart -", input: "CM7") == CommandResult { stdout: "Cmaj7" }
+  })
+}
+
+test "a chart with a mark is still printed whole, and exits with 1" with scenarios {
+  with_tool(() => {
+    expect run_command("chart --to Bb", input: "C H7 F\n") == CommandResult {
+      exit_code: 1,
+      stdout: "D H7<?> G\n",
+      stderr: "chords: line 1: \"H7\" is unreadable, so left as it was\n",
+    }
+  })
+}
+
+test "a chart that can't be read exits with 2" with scenarios {
+  with_tool(() => {
+    expect run_command("chart lost")
+      == CommandResult { exit_code: 2, stderr: "chords: \"lost\": no such file or folder\n" }
+    expect run_command("chart", input: [0xff])
+      == CommandResult { exit_code: 2, stderr: "chords: the chart isn't UTF-8 text\n" }
   })
 }
 

@@ -1,5 +1,6 @@
 // What a command has to say.
 pub data Report {
   output: Text = "",
-  has_marks: Bool = false,  // whether any symbol was contradictory or unreadable
+  messages: List<Text> = [],  // for standard error
+  has_marks: Bool = false,    // whether any symbol was contradictory or unreadable
 }

@@ -1,0 +1,40 @@
+// Rewrites a whole chart for one player, changing only its chords.
+import ./line { Line }
+import ./marks
+import ./part { Part }
+import ./report { Report }
+
+pub fn rewrite(chart: Str, part: Part) -> Report {
+  var report = Report {}
+  for index, text in chart.split_inclusive('\n') {
+    line_number = index + 1
+    for piece in read_line(text, line_number, edit report).pieces {
+      match piece.kind {
+        :word => report.output.add(rewrite_word(piece.text, part, line_number, edit report))
+        :bar | :other => report.output.add(piece.text)
+      }
+    }
+  }
+
+  report
+}
+
+fn read_line(text: Str, line_number: Int, edit report: Report) -> Line {
+  found = line.read(text)
+  if found.passed_over is some(word) {
+    report.messages.push("line {line_number}: taken as text, though \"{word}\" could be a chord")
+  }
+
+  found
+}
+
+fn rewrite_word(word: Str, part: Part, line_number: Int, edit report: Report) -> Text {
+  written = marks.remove(word)
+  marked = marks.write(written, part.arrange(written), part.style)
+  if marked.problem is some(problem) {
+    report.messages.push("line {line_number}: \"{written}\" is {problem}")
+    report.has_marks = true
+  }
+
+  marked.text
+}

@@ -1,0 +1,83 @@
+import random
+import ./horn { Horn }
+import ./naming { Style }
+import ./symbol
+
+fn for_trumpet(chart: Str) -> Report { rewrite(chart, Part { to: :b_flat }) }
+
+test "only the chords change" {
+  chart = "Title: A Tune\r\nKey: Bb major\n\n[A] 4/4 |: Bb7#9 % | F-7/// (C69) :|\tx2"
+  output = "Title: A Tune\r\nKey: C major\n\n[A] 4/4 |: C7#9 % | Gm7/// (D6/9) :|\tx2"
+  expect for_trumpet(chart) == Report { output }
+  expect for_trumpet("") == Report {}
+}
+
+test "a contradictory symbol is transposed and marked, and an unreadable one only marked" {
+  expect for_trumpet("C\nC-7sus4/G Bb77\n") == Report {
+    output: "D\nD-7sus4/A<!> Bb77<?>\n",
+    messages: [
+      "line 2: \"C-7sus4/G\" is contradictory: it asks for the minor 3rd but leaves out the 3rd",
+      "line 2: \"Bb77\" is unreadable, so left as it was",
+    ],
+    has_marks: true,
+  }
+}
+
+test "a mark goes away once its symbol is mended" {
+  expect for_trumpet("C7b5<!> Bb7<?>") == Report { output: "D7b5 C7" }
+}
+
+test "a possible chord in prose gets a warning and no mark" {
+  expect for_trumpet("A Closer Walk") == Report {
+    output: "A Closer Walk",
+    messages: ["line 1: taken as text, though \"A\" could be a chord"],
+  }
+}
+
+// Charts are generated from these, so that they often hold chords, and near misses.
+const scraps: List<Text> = [
+  " ", " ", " ", " ", "\n", "|", " | ", ":", "(", ")", "[", "]", "/", ",", "%", "<?>", "<!>", " C",
+  " F#", " Bb", " E", "A", "G", "#", "b", "x", "m", "-", "+", "maj", "Δ", "o", "sus", "add", "no",
+  "3", "5", "6", "7", "9", "13", "b5", "#5", "b9", "/E", "6/9", "(b9, #11)", " walk", "Key: ",
+]
+
+fn chart_from(choices: [u8]) -> Text {
+  choices.map(choice => scraps[Int(choice) % scraps.size]).join("")
+}
+
+// What each word that's meant as a chord is read as, in order.
+fn readings(chart: Str) -> List<symbol.Symbol?> {
+  chart.split_inclusive('\n').flat_map(text => {
+    words = line.read(text).pieces.filter(piece => piece.kind == :word)
+    words.map(piece => symbol.parse(marks.remove(piece.text)))
+  })
+}
+
+fn expect_round_trip(chart: Str, from: Horn, to: Horn, style: Style) {
+  there = rewrite(chart, Part { from, to, style })
+  back = rewrite(there.output, Part { from: to, to: from })
+  expect (chart, readings(back.output)) == (chart, readings(chart))
+  expect back.output.replace(" ", "") == rewrite(chart, Part {}).output.replace(" ", "")
+  expect back.has_marks == there.has_marks
+}
+
+test "transposing a chart and then back restores every chord" (
+  choices: List<u8>,
+  from: Horn,
+  to: Horn,
+  style: Style,
+) {
+  expect_round_trip(chart_from(choices), from, to, style)
+}
+
+test "so it does for many more short charts" {
+  var rng = random.new(1)
+  for _ in 0..50_000 {
+    choices = List.filled_by(12, _ => u8(rng.below(256)))
+    expect_round_trip(chart_from(choices), :c, :e_flat, :jazz)
+  }
+}
+
+test "any text survives the round trip" (chart: Text) {
+  expect_round_trip(chart, :e_flat, :b_flat, :jazz)
+}
