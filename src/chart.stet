@@ -1,22 +1,34 @@
 // Rewrites a whole chart for one player, changing only its chords.
+import ./grid { Cell, Row }
 import ./line { Line }
 import ./marks
 import ./part { Part }
 import ./report { Report }
 
 pub fn rewrite(chart: Str, part: Part) -> Report {
-  var report = Report {}
+  var report = Report {}, rows = List<Row>()
   for index, text in chart.split_inclusive('\n') {
-    line_number = index + 1
-    for piece in read_line(text, line_number, edit report).pieces {
-      match piece.kind {
-        :word => report.output.add(rewrite_word(piece.text, part, line_number, edit report))
-        :bar | :other => report.output.add(piece.text)
+    rows.push(rewrite_line(text, part, index + 1, edit report))
+  }
+
+  report.output = grid.join(rows)
+  report
+}
+
+fn rewrite_line(text: Str, part: Part, line_number: Int, edit report: Report) -> Row {
+  var cells = List<Cell>(), cell = Cell {}
+  for piece in read_line(text, line_number, edit report).pieces {
+    match piece.kind {
+      :word => cell.add(piece.text, rewrite_word(piece.text, part, line_number, edit report))
+      :other => cell.add(piece.text, piece.text)
+      :bar => {
+        cell.bar = piece.text
+        cells.push(replace(edit cell, Cell {}))
       }
     }
   }
 
-  report
+  Row { cells, tail: cell.text }
 }
 
 fn read_line(text: Str, line_number: Int, edit report: Report) -> Line {

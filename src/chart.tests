@@ -34,6 +34,32 @@ test "a possible chord in prose gets a warning and no mark" {
   }
 }
 
+test "bar lines that lined up still do, and go back as they were" {
+  concert = """
+    |: Bb7#9 | E7 A7 | CΔ7  |
+    [B]
+    |  F-7   | %     | Bb  :|
+    |  Eb    |
+    """
+  trumpet = """
+    |: C7#9 | F#7 B7 | DΔ7  |
+    [B]
+    |  G-7  | %      | C   :|
+    |  F    |
+    """
+  expect rewrite(concert, Part { to: :b_flat, style: :jazz }).output == trumpet
+  expect rewrite(trumpet, Part { from: :b_flat, style: :jazz }).output == concert
+}
+
+test "bar lines that didn't line up keep their spacing" {
+  expect for_trumpet("| Bb7 |E7|\n| E7   | A |").output == "| C7 |F#7|\n| F#7   | B |"
+}
+
+test "an empty bar doesn't close up" {
+  expect for_trumpet("| |\n|C|\n").output == "| |\n|D|\n"
+  expect for_trumpet("A: |\nEb7|").output == "A: |\nF7 |"
+}
+
 // Charts are generated from these, so that they often hold chords, and near misses.
 const scraps: List<Text> = [
   " ", " ", " ", " ", "\n", "|", " | ", ":", "(", ")", "[", "]", "/", ",", "%", "<?>", "<!>", " C",
