@@ -1,10 +1,26 @@
-// Rewrites a whole chart for one player, changing only its chords.
+// What the commands do with a whole chart.
 import ./grid { Cell, Row }
 import ./line { Line }
+import ./listing
 import ./marks
 import ./part { Part }
 import ./report { Report }
 
+// Lists each symbol once, in the order in which they first appear.
+pub fn list_notes(chart: Str, part: Part) -> Report {
+  var warnings = Report {}, symbols = Set<Text>()
+  for index, text in chart.split_inclusive('\n') {
+    found = read_line(text, index + 1, edit warnings)
+    if found.names_key { continue }
+    for piece in found.pieces {
+      if piece.kind == :word { symbols.add(marks.remove(piece.text)) }
+    }
+  }
+
+  Report { ..listing.list(symbols.keys(), part), messages: warnings.messages }
+}
+
+// Rewrites the chart for one player, changing only its chords and the padding before bar lines.
 pub fn rewrite(chart: Str, part: Part) -> Report {
   var report = Report {}, rows = List<Row>()
   for index, text in chart.split_inclusive('\n') {

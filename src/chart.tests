@@ -60,6 +60,21 @@ test "an empty bar doesn't close up" {
   expect for_trumpet("A: |\nEb7|").output == "A: |\nF7 |"
 }
 
+test "a chart's notes are listed once for each symbol, and not for its key" {
+  chart = "A Closer Walk\nKey: F minor\n| F-7 | % | C9b9<!> | F-7 |"
+  expect list_notes(chart, Part { to: :b_flat }) == Report {
+    output: """
+      F-7   Gm7      G Bb D F
+      C9b9  D9b9<!>  contradictory: it asks for both the flat 9th and the natural 9th
+
+      """,
+    messages: ["line 1: taken as text, though \"A\" could be a chord"],
+    has_marks: true,
+  }
+
+  expect list_notes("", Part {}) == Report {}
+}
+
 // Charts are generated from these, so that they often hold chords, and near misses.
 const scraps: List<Text> = [
   " ", " ", " ", " ", "\n", "|", " | ", ":", "(", ")", "[", "]", "/", ",", "%", "<?>", "<!>", " C",

@@ -20,6 +20,7 @@ data Options {
 
 type Command =
   | spell(symbols: Symbols)       // list the notes of these symbols
+  | notes(file: cli.FileOrDash?)  // list the notes of each chord in a chart
   | chart(file: cli.FileOrDash?)  // rewrite a chart, from a file or standard input
 
 type Symbols = List<Text> where it.size > 0
@@ -48,6 +49,7 @@ fn run(options: Options) -> Report {
   part = Part { from: options.from, to: options.to, style: options.style, respell: options.respell }
   match options.command {
     :spell(symbols) => listing.list(symbols, part)
+    :notes(file) => chart.list_notes(read_chart(file), part)
     :chart(file) => chart.rewrite(read_chart(file), part)
   }
 }

@@ -53,6 +53,18 @@ test "chart rewrites a file or standard input" with scenarios {
   })
 }
 
+test "notes lists a chart's chords for a horn" with scenarios {
+  stdout = """
+    Bb7#9  C7#9  C E G Bb D#
+    F-7    Gm7   G Bb D F
+    C6/9   D6/9  D F# A B E
+
+    """
+  with_tool(() => {
+    expect run_command("notes tune --to Bb") == CommandResult { stdout }
+  })
+}
+
 test "a chart with a mark is still printed whole, and exits with 1" with scenarios {
   with_tool(() => {
     expect run_command("chart --to Bb", input: "C H7 F\n") == CommandResult {
