@@ -3,6 +3,7 @@ import ./tone { Degree, Tone }
 import ./words { Height, Word }
 
 const digits = ascii_set("0123456789")
+const separators = ascii_set(",/ ")
 
 // A spelling comes before any shorter one that it starts with.
 const plain_words: List<(Text, Word)> = [
@@ -31,21 +32,20 @@ const sharps: List<Text> = ["#", "♯", "+"]
 type Reader {
   rest: Str,
   found: List<Word> = [],
-  // After a number or a separator, another number adds just one tone, and a + alters it.
-  is_past_head: Bool = false,
+  has_number: Bool = false,
+  is_set_off: Bool = false,  // whether a bracket, a slash or a comma comes just before `rest`
 }
+
+// Past the head of a suffix, a number adds just one tone, and a + alters it.
+fn Reader.is_past_head(self) -> Bool { @has_number or @is_set_off }
 
 // Returns none if any of the text isn't understood.
 pub fn parse(text: Str) -> List<Word>? {
   var reader = Reader { rest: text }, depth = 0
   while not reader.rest.is_empty() {
-    if reader.eat("(") {
-      depth += 1
-      reader.is_past_head = true
-    } else if reader.eat_any(["/", ","]) {
-      reader.is_past_head = true
-    }
-
+    is_opening = reader.eat("(")
+    if is_opening { depth += 1 }
+    reader.is_set_off = is_opening or reader.eat_any(["/", ","])
     reader.rest = reader.rest.trim_start()
     for word in try reader.next() {
       // A tone may be mentioned twice, but a repeated quality is a slip, or English such as "Boom".
@@ -62,7 +62,7 @@ pub fn parse(text: Str) -> List<Word>? {
 
 // Reads one spelling, which may stand for several words.
 fn Reader.next(edit self) -> List<Word>? {
-  is_first = @found.is_empty() and not @is_past_head
+  is_first = @found.is_empty() and not @is_past_head()
   if @eat("add") { return [try @added()] }
   if @eat_any(["omit", "no"]) { return [:omit(try @omitted_degree())] }
   if @eat("sus") { return @suspension() }
@@ -74,7 +74,7 @@ fn Reader.next(edit self) -> List<Word>? {
     if @eat(spelling) { return [word] }
   }
 
-  is_head = not @is_past_head
+  is_head = not @is_past_head()
   bare_number(try @number(), is_first, is_head)
 }
 
@@ -106,7 +106,7 @@ fn find_tone(number: Int, raised: Int) -> Tone? {
 fn Reader.is_at_alteration(self, is_first: Bool) -> Bool {
   var ahead = Reader { rest: @rest }
   if ahead.eat("+") {
-    return ahead.number() is some(number) and (number == 5 or @is_past_head)
+    return ahead.number() is some(number) and (number == 5 or @is_past_head())
   }
 
   if ahead.eat_any(dashes) { return not is_first or ahead.number() == 5 }
@@ -134,6 +134,9 @@ fn Reader.omitted_degree(edit self) -> Degree? {
   if @eat("root") { return :root }
   number = try @number()
   _ = @eat_any(["nd", "rd", "th"])
+
+  // The 11 of C13(no9,11) might be left out too, or added.
+  if @rest.trim_start_chars(separators).get(0) is some(next) and next.is_digit() { return none }
   Degree.all.first_where(degree => degree.number == number)
 }
 
@@ -143,7 +146,7 @@ fn Reader.suspension(edit self) -> List<Word> {
   if @eat("4") { tones.push(:add(:fourth)) }
   if tones.is_empty() { return [:suspended] }
 
-  @is_past_head = true
+  @has_number = true
   tones + [:omit(:third)]
 }
 
@@ -166,7 +169,7 @@ fn Reader.number(edit self) -> Int? {
   if @rest.starts_with("0") { return none }
   number = try @rest[..size].to_int()
   @rest = @rest[size..]
-  @is_past_head = true
+  @has_number = true
   number
 }
 

@@ -82,6 +82,16 @@ test "contradictions" {
   expect_formula("contradictory", ["9b9", "9#9", "11#11", "13b13", "add9no9"])
 }
 
+test "a number that follows its quality inside brackets is still the chord's height" {
+  expect_formula("1 b3 5 b7 9", ["(m9)", "/m9"])
+  expect_formula("1 4 5 b7 9", ["(sus9)"])
+}
+
+test "a bare number after an omission is too unclear to read" {
+  expect_formula("unreadable", ["13(no9,11)", "7(no3/9)"])
+  expect_formula("1 3 5 b7 13", ["13(no9,no11)"])
+}
+
 test "nonsense" {
   expect_formula("unreadable", ["8", "77", "07", "7b", "7-", "add", "no", "add8", "7b11"])
   expect_formula("unreadable", ["7(b9", "7b9)", "()", "7/", "/3", "/5", "/e", "7,,9"])
