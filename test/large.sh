@@ -1,0 +1,33 @@
+#!/bin/sh
+# Runs a very long chart, and lines that could make a careless reader slow, through $PROGRAM.
+set -eu
+
+# Prints the first argument as many times as the second says.
+repeat() {
+  awk -v text="$1" -v count="$2" 'BEGIN { for (i = 0; i < count; i++) printf "%s", text }'
+}
+
+repeat '|: Bb7#9 | Fm7 E7 | C6/9/E |\n|  Ebmaj7 | %     | Dm7b5 :|\n' 50000 > concert
+"$PROGRAM" chart concert --to Eb --style jazz > alto
+"$PROGRAM" chart alto --from Eb > back
+cmp concert back
+[ "$("$PROGRAM" notes concert | wc -l)" -eq 6 ]
+
+# A root may have any number of accidentals, and still comes back.
+{ printf C; repeat '#' 200000; echo 7; } > sharp
+"$PROGRAM" chart sharp --to Bb | "$PROGRAM" chart --from Bb | cmp - sharp
+
+# Follows a chord with many copies of a scrap of text, and checks the exit code.
+expect_exit_after() {
+  { printf '| C7'; repeat "$2" 200000; echo; } > awkward
+  code=0
+  "$PROGRAM" chart awkward --to Bb > out 2> err || code=$?
+  [ "$code" = "$1" ] || { echo "a line of '$2' exited with $code, and not $1"; exit 1; }
+}
+
+expect_exit_after 0 '['
+expect_exit_after 0 '/,'
+expect_exit_after 0 '| '
+expect_exit_after 0 'b9'
+expect_exit_after 1 '('
+expect_exit_after 1 'C( '
