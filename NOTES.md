@@ -22,3 +22,37 @@ SPEC.md is a short brief, so these were decided without the band.
 5. A slash means a bass note only when a note name follows it.
 6. A symbol that contradicts itself, or can't be read, is marked and never guessed at.
 7. The rest of my chart, such as its bars, repeats and titles, stays as I wrote it.
+
+## Other rules
+
+Symbols:
+
+- A root takes all the sharps or all the flats after its letter. So `Cb5` is a power chord on C-flat,
+  and C with a flat 5th is `C(b5)`.
+- A note name is a capital letter. So `C7/b9` has a flat 9th, `C/9` is `Cadd9`, and `C/e`, `C/3` and
+  `C/Bb7` are unreadable.
+- `-` and `+` straight after the root mean minor and augmented, except before a 5. `C7+` is `C7#5`.
+- `CΔ` is `Cmaj7`, `Cø` is `Cm7b5`, `C2` is `Cadd2`, and `C4` and `Csus` are `Csus4`.
+- An 11th chord keeps its 3rd. A 13th chord has an 11th only if it's minor.
+- `alt` is the root, 3, b7, b9, #9, #11 and b13.
+- A chord's top number names its tone, so `C9b9` is contradictory and `C13b9` isn't.
+- Leaving out a tone that isn't there, as in `C13(no11)`, is accepted.
+- Symbols with the same tones get the same name, so `C7(9)` comes back from transposing as `C9`.
+
+Respelling:
+
+- A white key gets its natural name. A black key gets the name that gives the chord fewer
+  accidentals, and a tie keeps the nearer name.
+- The bass is spelled as it is in the chord, unless that takes a double accidental.
+
+Charts:
+
+- A line with no bar line is prose if most of its words are no kind of chord, and the rest could only
+  be three-note chords, as "A" and "Go" could. Such a possible chord gets a warning, but no mark, and
+  doesn't change the exit code. A mistyped chord with no digit, alone on its line, passes as prose.
+- Square brackets always hold text, so ChordPro's `[C7]` isn't transposed.
+- The note after `Key:` is transposed, but `notes` doesn't list it.
+- Bar lines that were in one column stay in one column, by padding with spaces. Other spacing is
+  kept, so chords above lyrics can drift a little.
+- Marks from an earlier run are dropped, and the symbols are judged again.
+- A byte-order mark at the start of a chart is dropped.
