@@ -21,8 +21,6 @@ pub fn respell(chord: Symbol) -> Symbol {
   root = if accidentals(chord, far) < accidentals(chord, near) { far } else { near }
   bass = chord.bass else return Symbol { ..chord, root }
   moved_bass = bass.moved(root.fifths - chord.root.fifths)
-  proof note.a_fifth_is_seven_keys(chord.root)
-  proof note.a_fifth_is_seven_keys(root)
   proof note.a_fifth_is_seven_keys(bass)
   proof note.a_fifth_is_seven_keys(moved_bass)
   prove (root.fifths - chord.root.fifths).floor_mod(fifths_per_circle) == 0
