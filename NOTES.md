@@ -29,6 +29,7 @@ Symbols:
 
 - A root takes all the sharps or all the flats after its letter. So `Cb5` is a power chord on C-flat,
   and C with a flat 5th is `C(b5)`.
+- A natural sign straight after the root is unreadable, since `B♮7` could be `B7` or `Bmaj7`.
 - A note name is a capital letter. So `C7/b9` has a flat 9th, `C/9` is `Cadd9`, and `C/e`, `C/3` and
   `C/Bb7` are unreadable.
 - `-` and `+` straight after the root mean minor and augmented, except before a 5. `C7+` is `C7#5`.

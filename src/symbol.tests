@@ -29,6 +29,11 @@ test "the root takes every accidental that it can" {
   expect spell("F#b5") == "F# A# C"
 }
 
+test "a natural sign straight after the root isn't guessed at" {
+  expect parse(each("B♮", "B♮7", "B♮9", "Bb♮7")) is none
+  expect spell("Bm♮7") == "B D F# A#"
+}
+
 test "a contradictory suffix is kept as written, and clear of the root" {
   expect read("Cmin7sus4/G").name(:jazz) == "Cmin7sus4/G"
   expect read("F#b5#5").name(:standard) == "F#(b5#5)"
