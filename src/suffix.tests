@@ -82,6 +82,11 @@ test "contradictions" {
   expect_formula("contradictory", ["9b9", "9#9", "11#11", "13b13", "add9no9"])
 }
 
+test "a bare sus asks for the 4th as sus4 does, unless a sharp 4th is given" {
+  expect_formula("contradictory", ["sus(no4)", "sus4(no4)", "sus#4(no4)"])
+  expect_formula("1 #4 5", ["sus#4"])
+}
+
 test "a number that follows its quality inside brackets is still the chord's height" {
   expect_formula("1 b3 5 b7 9", ["(m9)", "/m9"])
   expect_formula("1 4 5 b7 9", ["(sus9)"])

@@ -38,7 +38,7 @@ pub fn request(words: [Word]) -> Request {
         asked.implied.retain(tone => tone != :fifth)
       }
       :suspended => {
-        asked.implied.add(:fourth)
+        if not words.has(:add(:sharp_fourth)) { asked.named.add(:fourth) }
         asked.omitted.add(:third)
       }
       :stacked(height) => stack_up(edit asked, height, plain_seventh(words), is_minor(words))
