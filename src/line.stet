@@ -2,6 +2,7 @@
 //
 // Nothing here depends on a chord's root or style, so a rewritten chart is read as its original
 // was.
+import unicode
 import ./marks
 import ./pieces { Piece }
 import ./symbol
@@ -15,14 +16,12 @@ pub data Line {
 
 pub fn read(text: Str) -> Line {
   as_text = Line { pieces: [Piece { kind: :other, text }] }
-  if text.trim_start().starts_with("#") { return as_text }
+  if is_comment_or_title(text) { return as_text }
 
   var line = Line { pieces: pieces.split(text) }
   if find_label(line.pieces) is some(at) {
-    label = line.pieces[at].text.lower_ascii()
-    if label == "title" { return as_text }
     line.pieces[at].kind = :other
-    line.names_key = label == "key"
+    line.names_key = line.pieces[at].text.equals_no_case_ascii("key")
   }
 
   if line.names_key {
@@ -34,6 +33,11 @@ pub fn read(text: Str) -> Line {
   words = line.pieces.filter(piece => piece.kind == :word).map(piece => marks.remove(piece.text))
   if line.pieces.any(piece => piece.kind == :bar) or not is_prose(words) { return line }
   Line { ..as_text, passed_over: words.first_where(word => symbol.parse(word) is not none) }
+}
+
+fn is_comment_or_title(text: Str) -> Bool {
+  trimmed = unicode.trim(text)
+  trimmed.starts_with("#") or trimmed.lower_ascii().starts_with("title:")
 }
 
 // A label is a line's first word, if a colon follows it, as in "Intro: C7".

@@ -8,6 +8,7 @@ test "every word on a line with a bar is meant as a chord" {
 
 test "comments and titles have no chords" {
   expect chords(each("# A | C7 |", "  #C7", "Title: C7 Blues")) == []
+  expect chords(each("Title:A Tune in F7", "TITLE:| F7", "\u{a0}# F7", "\u{a0}Title: F7")) == []
 }
 
 test "a label isn't a chord, but what follows it is" {
