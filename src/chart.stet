@@ -11,9 +11,8 @@ pub fn list_notes(chart: Str, part: Part) -> Report {
   var warnings = Report {}, symbols = Set<Text>()
   for index, text in chart.split_inclusive('\n') {
     found = read_line(text, index + 1, edit warnings)
-    if found.names_key { continue }
-    for piece in found.pieces {
-      if piece.kind == :word { symbols.add(marks.remove(piece.text)) }
+    for at, piece in found.pieces {
+      if piece.kind == :word and at != found.key_at { symbols.add(marks.remove(piece.text)) }
     }
   }
 

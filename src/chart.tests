@@ -75,6 +75,12 @@ test "a chart's notes are listed once for each symbol, and not for its key" {
   expect list_notes("", Part {}) == Report {}
 }
 
+test "chords that share a line with the key are listed" {
+  expect list_notes(each("Key: F | C7 |", "Key: | C7 |", "Key: F minor C7"), Part {})
+    == Report { output: "C7  C7  C E G Bb\n" }
+  expect list_notes("Key: F | C9b9 |", Part {}).has_marks
+}
+
 // Charts are generated from these, so that they often hold chords, and near misses.
 const scraps: List<Text> = [
   " ", " ", " ", " ", "\n", "|", " | ", ":", "(", ")", "[", "]", "/", ",", "%", "<?>", "<!>", " C",

@@ -11,7 +11,7 @@ pub data Line {
   pieces: List<Piece>,  // Each `:word` among them is meant as a chord.
   // A word that could be a chord, on a line that was taken as prose.
   passed_over: Str? = none,
-  names_key: Bool = false,  // as in "Key: Bb", whose Bb is transposed but isn't played
+  key_at: Int? = none,  // the piece that is the Bb of "Key: Bb", which is transposed but not played
 }
 
 pub fn read(text: Str) -> Line {
@@ -21,18 +21,22 @@ pub fn read(text: Str) -> Line {
   var line = Line { pieces: pieces.split(text) }
   if find_label(line.pieces) is some(at) {
     line.pieces[at].kind = :other
-    line.names_key = line.pieces[at].text.equals_no_case_ascii("key")
-  }
-
-  if line.names_key {
-    for edit piece in line.pieces {
-      if piece.text.lower_ascii() is "major" | "minor" { piece.kind = :other }
-    }
+    if line.pieces[at].text.equals_no_case_ascii("key") { line.find_key() }
   }
 
   words = line.pieces.filter(piece => piece.kind == :word).map(piece => marks.remove(piece.text))
   if line.pieces.any(piece => piece.kind == :bar) or not is_prose(words) { return line }
   Line { ..as_text, passed_over: words.first_where(word => symbol.parse(word) is not none) }
+}
+
+// The key is the first word after its label, unless a bar line comes first.
+fn Line.find_key(edit self) {
+  for edit piece in @pieces {
+    if piece.text.lower_ascii() is "major" | "minor" { piece.kind = :other }
+  }
+
+  at = @pieces.find_where(piece => piece.kind != :other) else return
+  if @pieces[at].kind == :word { @key_at = at }
 }
 
 fn is_comment_or_title(text: Str) -> Bool {
