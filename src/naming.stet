@@ -106,7 +106,7 @@ fn Head.add_missing_third(edit self, chord: Stack) {
 
 // The added, altered and omitted tones that make the difference between the head and the chord.
 fn Head.changes_to_reach(self, chord: Stack) -> List<Text> {
-  plain = stack.resolve(words.request(@words)) catch _ {
+  plain = words.chord(@words) catch _ {
     panic("a head names only tones of its chord, which don't clash")
   }
 

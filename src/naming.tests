@@ -2,7 +2,7 @@ import ./suffix as reader
 
 fn read(text: Str) -> Stack {
   found = reader.parse(text) else panic("can't read the suffix {text}")
-  stack.resolve(words.request(found))
+  words.chord(found)
 }
 
 // Each row is a suffix, then its standard name, then its jazz name.

@@ -1,9 +1,7 @@
-import ./stack
-
 // The tones of a suffix as a player would list them, such as "1 b3 5".
 fn formula(text: Str) -> Text {
   found = parse(text) else return "unreadable"
-  resolved = stack.resolve(words.request(found)) catch _ { return "contradictory" }
+  resolved = words.chord(found) catch _ { return "contradictory" }
   resolved.tones
     .map(tone => {
       sign = if tone.sharps < 0 { "b" } else { "#" }

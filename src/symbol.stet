@@ -15,8 +15,8 @@ pub fn parse(text: Str) -> Symbol? {
   (upper, bass) = split_bass(text)
   (root, written) = try note.read_start(upper)
   if written.starts_with("♮") { return none }  // In B♮7, it could belong to the B or to the 7.
-  request = words.request(try suffix.parse(written))
-  body = Body.playable(stack.resolve(request)) catch contradiction {
+  found = try suffix.parse(written)
+  body = Body.playable(words.chord(found)) catch contradiction {
     Body.contradictory(set_apart(written), contradiction)
   }
 

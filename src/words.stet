@@ -1,5 +1,6 @@
 // The words that follow a chord's root, and what they mean, whichever way they were spelled.
-import ./stack { Request }
+import ./meaning
+import ./stack { Request, Stack }
 import ./tone { Degree, Tone }
 
 // How far up a chord is stacked in thirds.
@@ -18,9 +19,60 @@ pub type Word =
   | add(Tone)              // an added or altered tone, as in Cadd9 and C7b9
   | omit(Degree)
 
-pub fn request(words: [Word]) -> Request {
+// Fails if the words contradict each other.
+pub fn chord(words: [Word]) -> Stack {
+  claim fails == meaning.is_contradictory(words)
+  claim if succeeds {
+    every tone: Tone { result.has(tone) == meaning.plays(words, tone) }
+  }
+
+  // Whatever else it says, a minor chord never sounds a major 3rd, and a suspended one sounds none.
+  claim if succeeds and words.has(:minor) {
+    result.has(:minor_third) and not result.has(:major_third)
+  }
+
+  claim if succeeds and words.has(:suspended) { not result.has_degree(:third) }
+
+  // Only the symbol can take away a chord's root or 3rd, or a minor 13th chord's 11th.
+  claim if succeeds { result.has(:root) or words.has(:omit(:root)) }
+  claim if succeeds {
+    result.has_degree(:third) or meaning.leaves_out(words, :third)
+  }
+
+  claim if succeeds and words.has(:minor) and meaning.reaches(words, :thirteenth) {
+    result.has_degree(:eleventh) or words.has(:omit(:eleventh))
+  }
+
+  stack.resolve(request(words))
+}
+
+fn request(words: [Word]) -> Request {
+  claim every tone: Tone {
+    result.named.has(tone) == meaning.any_names(words, tone, words)
+  }
+
+  claim every tone: Tone {
+    result.implied.has(tone) == meaning.any_implies(words, tone, words)
+  }
+
+  claim every degree: Degree {
+    result.omitted.has(degree) == meaning.leaves_out(words, degree)
+  }
+
   var asked = Request { implied: Set.of([Tone.root, Tone.major_third, Tone.fifth]) }
-  for word in words {
+  for at, word in words {
+    invariant every tone: Tone {
+      asked.named.has(tone) == meaning.any_names(words[..at], tone, words)
+    }
+
+    invariant every tone: Tone {
+      asked.implied.has(tone) == meaning.any_implies(words[..at], tone, words)
+    }
+
+    prove every other: Word {
+      words[..at + 1].has(other) == (words[..at].has(other) or other == word)
+    }
+
     match word {
       :major => asked.named.add(:major_third)
       :minor => asked.named.add(:minor_third)

@@ -1,4 +1,4 @@
-fn tones(words: [Word]) -> List<Tone> { stack.resolve(request(words)).tones }
+fn tones(words: [Word]) -> List<Tone> { chord(words).tones }
 
 test "no words make a major triad" { expect tones([]) == [:root, :major_third, :fifth] }
 
