@@ -1,3 +1,6 @@
+import random
+import ./dictionary
+
 // The tones of a suffix as a player would list them, such as "1 b3 5".
 fn formula(text: Str) -> Text {
   found = parse(text) else return "unreadable"
@@ -11,7 +14,26 @@ fn formula(text: Str) -> Text {
 }
 
 fn expect_formula(expected: Str, spellings: [Text]) {
-  for spelling in spellings { expect (spelling, formula(spelling)) == (spelling, expected) }
+  for spelling in spellings {
+    expect "C{spelling} is {formula(spelling)}" == "C{spelling} is {expected}"
+  }
+}
+
+test "every chord in the dictionary has its tones, with up to two changes, in any style" {
+  set_time_limit(120s)
+  var rng = random.new(1)
+  for entry in dictionary.entries {
+    for first in dictionary.changes {
+      for second in dictionary.changes {
+        made: List<Text> = if first == second { [first] } else { [first, second] }
+        expect_formula(entry.tones_with(made), [entry.written_with(made, edit rng)])
+      }
+    }
+
+    for _ in 0..200 {
+      expect_formula(entry.tones_with([]), [entry.written_with([], edit rng)])
+    }
+  }
 }
 
 test "triads" {
