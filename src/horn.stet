@@ -51,10 +51,15 @@ spec fn sounds_lower_by(horn: Horn) -> (Int, Int) {
 }
 
 // Whether two players who read these notes play the same concert note, in letter and in pitch.
-spec fn sound_alike(one: Note, one_horn: Horn, other: Note, other_horn: Horn) -> Bool {
+pub spec fn sound_alike(one: Note, one_horn: Horn, other: Note, other_horn: Horn) -> Bool {
   (one_steps, one_semitones) = sounds_lower_by(one_horn)
   (other_steps, other_semitones) = sounds_lower_by(other_horn)
   note.is_above(other, one, other_steps - one_steps, other_semitones - one_semitones)
+}
+
+// The piano key that sounds when this horn's player reads the note.
+pub spec fn concert_key(written: Note, horn: Horn) -> Int {
+  (note.piano_key(written) - sounds_lower_by(horn).1).floor_mod(12)
 }
 
 pub proof fn transposing_back_restores(chord: Symbol, from: Horn, to: Horn) {

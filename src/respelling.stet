@@ -9,9 +9,14 @@ const fifths_per_circle = 12
 const flattest_plain = -6
 const sharpest_plain = 10
 
+// A white key has its natural name, and a black key has just one accidental.
+pub spec fn is_plain(name: Note) -> Bool {
+  name.sharps().abs() == if piano_key(name) is 1 | 3 | 6 | 8 | 10 { 1 } else { 0 }
+}
+
 pub fn respell(chord: Symbol) -> Symbol {
   claim result.body == chord.body
-  claim piano_key(result.root) == piano_key(chord.root) and result.root.sharps().abs() <= 1
+  claim piano_key(result.root) == piano_key(chord.root) and is_plain(result.root)
   claim (result.bass is none) == (chord.bass is none)
   claim if chord.bass is some(before) and result.bass is some(after) {
     piano_key(after) == piano_key(before) and after.sharps().abs() <= 1
@@ -31,8 +36,8 @@ pub fn respell(chord: Symbol) -> Symbol {
 // A black key's two plain names, with the one that's nearer to `written` first. A white key has
 // only one, which is given twice.
 fn plain_names(written: Note) -> (Note, Note) {
-  claim is_same_key(result.0, written) and result.0.sharps().abs() <= 1
-  claim is_same_key(result.1, written) and result.1.sharps().abs() <= 1
+  claim is_same_key(result.0, written) and is_plain(result.0)
+  claim is_same_key(result.1, written) and is_plain(result.1)
 
   flat = Note {
     fifths: (written.fifths - flattest_plain).floor_mod(fifths_per_circle) + flattest_plain,
