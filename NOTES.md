@@ -43,7 +43,7 @@ Symbols:
 Respelling:
 
 - A white key gets its natural name. A black key gets the name that gives the chord fewer
-  accidentals, and a tie keeps the nearer name.
+  accidentals, and a tie keeps the nearer name. In a contradictory chord only the root counts.
 - The bass is spelled as it is in the chord, unless that takes a double accidental.
 
 Charts:

@@ -5,9 +5,12 @@ import system
 import ./chart
 import ./horn { Horn }
 import ./listing
+import ./marks
 import ./naming { Style }
 import ./part { Part }
 import ./report { Report }
+import ./respelling
+import ./symbol
 
 // Spells out chord symbols, and transposes them for each horn.
 data Options {
@@ -32,6 +35,23 @@ Options is cli.Cli {
   respell as "-r --respell",
   command as "COMMAND"
 }
+
+// Every command arranges its symbols by the options that were given.
+claim before Part.arrange(part, _) {
+  any cli.read<Options>(_, _, _, _, _) returned options {
+    part.from == options.from and part.to == options.to and part.respell == options.respell
+  }
+}
+
+// What's written out is the symbol that was just arranged, in the style that was asked for.
+claim before marks.write(written, reading, style) {
+  (last Part.arrange(_, given) returned arranged and given == written and arranged == reading)
+    and any cli.read<Options>(_, _, _, _, _) returned options { style == options.style }
+}
+
+claim never uses horn.transpose except [Part.arrange]
+claim never uses respelling.respell except [Part.arrange]
+claim never uses symbol.Symbol.name except [marks.write]
 
 type NotText {}
 

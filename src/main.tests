@@ -45,6 +45,46 @@ test "a chord is respelled only on request" with scenarios {
   })
 }
 
+// The notes of E#maj7 between each pair of horns, exactly and then respelled, worked out by hand.
+const moves: List<(Text, Text, Text, Text)> = [
+  ("C", "C", "E# G## B# D##", "F A C E"),
+  ("C", "Bb", "F## A## C## E##", "G B D F#"),
+  ("C", "Eb", "C## E## G## B##", "D F# A C#"),
+  ("Bb", "C", "D# F## A# C##", "Eb G Bb D"),
+  ("Bb", "Bb", "E# G## B# D##", "F A C E"),
+  ("Bb", "Eb", "B# D## F## A##", "C E G B"),
+  ("Eb", "C", "G# B# D# F##", "Ab C Eb G"),
+  ("Eb", "Bb", "A# C## E# G##", "Bb D F A"),
+  ("Eb", "Eb", "E# G## B# D##", "F A C E"),
+]
+
+test "every command follows every combination of options" with scenarios {
+  (from, to, exact, easier) = each(moves)
+  (style, major) = each(("standard", "maj"), ("jazz", "Δ"))
+  (respell, notes) = each(("", exact), ("--respell", easier))
+  [root, third, _, _] = notes.words().list() else panic("a row has four notes")
+  options = "--from {from} --to {to} --style {style} {respell}"
+  given = "E#M7/G##"
+  name = "{root}{major}7/{third}"
+  listed = CommandResult { stdout: "{given}  {name}  {notes} over {third}\n" }
+  with_tool(() => {
+    expect run_command("spell '{given}' {options}") == listed
+    expect run_command("notes {options}", input: given) == listed
+    expect run_command("chart {options}", input: given) == CommandResult { stdout: name }
+
+    // A contradictory chord has no notes to count, so on a black key it keeps its exact root.
+    kept_root = if root.ends_with("b") { exact.cut(' ').0 } else { root }
+    marked = run_command("chart {options}", input: "E#-9b9/G## H7")
+    expect marked.stdout == "{kept_root}-9b9/{third}<!> H7<?>" and marked.exit_code == 1
+  })
+}
+
+test "each option has a short name" with scenarios {
+  with_tool(() => {
+    expect run_command("chart -f Eb -t Bb -s jazz -r", input: "E#M7").stdout == "BbΔ7"
+  })
+}
+
 test "chart rewrites a file or standard input" with scenarios {
   with_tool(() => {
     expect run_command("chart tune --to Eb") == CommandResult { stdout: "| G7#9 | Dm7 | A6/9 |\n" }
