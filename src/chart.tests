@@ -1,6 +1,7 @@
 import random
 import ./horn { Horn }
 import ./naming { Style }
+import ./songbook
 import ./symbol
 
 fn for_trumpet(chart: Str) -> Report { rewrite(chart, Part { to: :b_flat }) }
@@ -79,6 +80,43 @@ test "chords that share a line with the key are listed" {
   expect list_notes(each("Key: F | C7 |", "Key: | C7 |", "Key: F minor C7"), Part {})
     == Report { output: "C7  C7  C E G Bb\n" }
   expect list_notes("Key: F | C9b9 |", Part {}).has_marks
+}
+
+// Removes the spaces before each bar line, which are the only spacing that may change.
+fn without_padding(chart: Str) -> Text {
+  var text: Text = chart
+  for bar in ["|", ":|"] {
+    while text.contains(" {bar}") { text = text.replace(" {bar}", bar) }
+  }
+
+  text
+}
+
+fn for_many_songs(try_song: fn(songbook.Song)) {
+  var rng = random.new(1)
+  for _ in 0..5_000 { try_song(songbook.generate(edit rng)) }
+}
+
+test "a generated chart has its chords transposed, and the rest kept as it was written" {
+  for_many_songs(song => {
+    report = for_trumpet(song.concert)
+    expect without_padding(report.output) == without_padding(song.trumpet)
+    expect report.has_marks == song.has_marks
+  })
+}
+
+test "a chart whose chords need no change comes back byte for byte, padding and all" {
+  for_many_songs(song => {
+    expect rewrite(song.trumpet, Part { from: :b_flat, to: :b_flat }).output == song.trumpet
+  })
+}
+
+test "a generated chart has each of its symbols listed, and nothing else" {
+  for_many_songs(song => {
+    report = list_notes(song.concert, Part {})
+    expect report.output.lines().map(row => "{row.cut_text("  ").0}") == Set.of(song.played).keys()
+    expect report.has_marks == song.has_marks
+  })
 }
 
 // Charts are generated from these, so that they often hold chords, and near misses.

@@ -1,0 +1,112 @@
+// Generates charts from known parts, so that a test knows which words are chords without asking the
+// code, and what each should become.
+import random { Rng }
+import ./dictionary { one_of }
+
+// The same chart as it was shared, and as it should be for a trumpet, apart from padding.
+pub data Song {
+  concert: Text = "",
+  trumpet: Text = "",
+  played: List<Text> = [],  // its symbols in order, as they were shared
+  has_marks: Bool = false,
+}
+
+const symbols: List<(Text, Text)> = [
+  ("Bb7#9", "C7#9"),
+  ("F-7", "Gm7"),
+  ("C6/9", "D6/9"),
+  ("Eb", "F"),
+  ("A", "B"),
+  ("E", "F#"),
+  ("D/F#", "E/G#"),
+  ("B♭Δ", "Cmaj7"),
+  ("Go", "Adim"),
+  ("Aø", "Bm7b5"),
+  ("G7(b9, #11)", "A7(b9,#11)"),
+  ("C9b9", "D9b9<!>"),
+  ("H7", "H7<?>"),
+]
+
+const signs: List<Text> = [
+  "%", "%%", "/", "///", ".", "-", "--", "_", "=", "*", "~", "𝄎", "𝄋", "𝄌", "𝄐", "N.C.", "n.c.",
+  "N.C", "NC", "D.C.", "D.S.", "al", "Coda", "To Coda", "Fine", "FINE", "tacet", "2/2", "4/4",
+  "6/8", "12/8", "7/16", "1.", "12.", "x2", "3x", "(x4)", "[A]", "[Bb7 solo]", "[ Très  doux ]",
+  "[]",
+]
+
+const bars: List<Text> = ["|", "|", "|", "||", "|:", ":|", ":|:", "||:", ":||", "|]"]
+const gaps: List<Text> = [" ", " ", " ", "  ", "     ", "\t", "\u{a0}"]
+const labels: List<Text> = ["Intro:", "A:", "B2:", "SOLO:", "Entrée:"]
+const endings: List<Text> = ["\n", "\n", "\r\n", "  \n"]
+
+const lines_of_text: List<Text> = [
+  "",
+  "Title: A Blues in Bb7 | take 2",
+  "title:C7",
+  "# Try C7  | F7 |   here",
+  "  #C7",
+  "Bridge",
+  "Tempo: 120",
+  "Just a closer  walk with thee,",
+  "Go to the Mardi Gras",
+  "[Verse, over Bb7]",
+  "Laissez les bons temps rouler, chère!",
+]
+
+pub fn generate(edit rng: Rng) -> Song {
+  var song = Song {}
+  for at in 0..1 + rng.below(6) {
+    if at > 0 { song.keep(one_of(endings, edit rng)) }
+    match rng.below(8) {
+      0 | 1 => song.keep(one_of(lines_of_text, edit rng))
+      2 => song.add_key(edit rng)
+      else => song.add_music(edit rng)
+    }
+  }
+
+  if rng.below(2) == 0 { song.keep(one_of(endings, edit rng)) }
+  song
+}
+
+fn Song.keep(edit self, text: Str) { @change(text, text) }
+
+fn Song.change(edit self, concert: Str, trumpet: Str) {
+  @concert.add(concert)
+  @trumpet.add(trumpet)
+}
+
+fn Song.add_key(edit self, edit rng: Rng) {
+  @keep(one_of(["Key: ", "KEY:  "], edit rng))
+  @change("Ab", "Bb")
+  @keep(one_of(["", " major", " Minor"], edit rng))
+}
+
+fn Song.add_music(edit self, edit rng: Rng) {
+  if rng.below(4) == 0 { @keep(one_of(labels, edit rng) + one_of(gaps, edit rng)) }
+  bar_count = rng.below(5)
+  for _ in 0..bar_count {
+    @keep(one_of(bars, edit rng))
+    if rng.below(4) > 0 { @keep(one_of(gaps, edit rng)) }
+    @add_beats(edit rng)
+    if rng.below(4) > 0 { @keep(one_of(gaps, edit rng)) }
+  }
+
+  if bar_count == 0 { @add_beats(edit rng) } else { @keep(one_of(bars, edit rng)) }
+}
+
+fn Song.add_beats(edit self, edit rng: Rng) {
+  for at in 0..1 + rng.below(3) {
+    if at > 0 { @keep(one_of(gaps, edit rng)) }
+    if rng.below(3) == 0 { @keep(one_of(signs, edit rng)) } else { @add_symbol(edit rng) }
+  }
+}
+
+fn Song.add_symbol(edit self, edit rng: Rng) {
+  (concert, trumpet) = symbols[rng.below(symbols.size)]
+  is_optional = rng.below(8) == 0
+  if is_optional { @keep("(") }
+  @change(concert, trumpet)
+  @keep(if is_optional { ")" } else { one_of(["", "", "", "", ",", "///"], edit rng) })
+  @played.push(concert)
+  if trumpet.ends_with(">") { @has_marks = true }
+}
