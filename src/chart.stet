@@ -4,6 +4,7 @@ import ./line { Line }
 import ./listing
 import ./marks
 import ./part { Part }
+import ./pieces { Piece }
 import ./report { Report }
 
 // Lists each symbol once, in the order in which they first appear.
@@ -21,8 +22,14 @@ pub fn list_notes(chart: Str, part: Part) -> Report {
 
 // Rewrites the chart for one player, changing only its chords and the padding before bar lines.
 pub fn rewrite(chart: Str, part: Part) -> Report {
+  claim grid.ink(result.output.bytes)
+    == chart.split_inclusive('\n').flat_map(text => ink_for(line.read(text).pieces, part))
+
   var report = Report {}, rows = List<Row>()
   for index, text in chart.split_inclusive('\n') {
+    invariant rows.flat_map(row => row.ink()) == chart.split_inclusive('\n')[..index]
+      .flat_map(done => ink_for(line.read(done).pieces, part))
+
     rows.push(rewrite_line(text, part, index + 1, edit report))
   }
 
@@ -30,9 +37,27 @@ pub fn rewrite(chart: Str, part: Part) -> Report {
   report
 }
 
+// What these pieces should become, apart from spaces: each chord is arranged, and the rest is kept.
+spec fn ink_for(found: [Piece], part: Part) -> [u8] {
+  found.flat_map(piece => grid.ink(text_for(piece, part)))
+}
+
+spec fn text_for(piece: Piece, part: Part) -> [u8] {
+  if piece.kind != :word { return piece.text.bytes }
+  written = marks.remove(piece.text)
+  marks.write(written, part.arrange(written), part.style).text.bytes
+}
+
 fn rewrite_line(text: Str, part: Part, line_number: Int, edit report: Report) -> Row {
+  claim result.ink() == ink_for(line.read(text).pieces, part)
+
   var cells = List<Cell>(), cell = Cell {}
-  for piece in read_line(text, line_number, edit report).pieces {
+  found = read_line(text, line_number, edit report).pieces
+  for at, piece in found {
+    invariant cell.bar.is_empty()
+    invariant cells.flat_map(done => done.ink()) + grid.ink(cell.text.bytes)
+      == ink_for(found[..at], part)
+
     match piece.kind {
       :word => cell.add(piece.text, rewrite_word(piece.text, part, line_number, edit report))
       :other => cell.add(piece.text, piece.text)

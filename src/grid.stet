@@ -11,9 +11,18 @@ pub fn Cell.add(edit self, was: Str, now: Str) {
 // `tail` follows the last bar line, and is all of a line that has none.
 pub data Row { cells: List<Cell>, tail: Text }
 
+// All of a text but its spaces.
+pub spec fn ink(text: [u8]) -> [u8] { text.filter(byte => byte != ' ') }
+
+pub spec fn Cell.ink(self) -> [u8] { ink(@text.bytes) + ink(@bar.bytes) }
+
+pub spec fn Row.ink(self) -> [u8] { @cells.flat_map(cell => cell.ink()) + ink(@tail.bytes) }
+
 // Each column is as wide as its fullest cell, plus the spare room that it had before. So a bar line
 // that lines up with no other keeps its spacing exactly.
 pub fn join(rows: [Row]) -> Text {
+  claim ink(result.bytes) == rows.flat_map(row => row.ink())
+
   columns = number_columns(rows)
   var spare = Map<Int, Int>(), widening = Map<Int, Int>()
   for at, row in rows {
@@ -34,8 +43,13 @@ pub fn join(rows: [Row]) -> Text {
 
   var output = ""
   for at, row in rows {
+    invariant ink(output.bytes) == rows[..at].flat_map(done => done.ink())
+
+    spec above = ink(output.bytes)
     for index, cell in row.cells {
-      output.add(cell.content().pad_end(cell.old_width + widening[columns[at][index]]))
+      invariant ink(output.bytes) == above + row.cells[..index].flat_map(done => done.ink())
+
+      output.add(cell.padded(cell.old_width + widening[columns[at][index]]))
       output.add(cell.bar)
     }
 
@@ -64,6 +78,20 @@ fn number_columns(rows: [Row]) -> List<List<Int>> {
 }
 
 fn Cell.content(self) -> Str { @text.trim_end_chars(" ") }
+
+fn Cell.padded(self, width: Int) -> Text {
+  claim ink(result.bytes) == ink(@text.bytes)
+
+  spec kept = @content().bytes
+  spec trimmed = @text.bytes[kept.size..]
+  spec added = repeated_byte(' ', width - @content().char_count())
+  prove @text.bytes == kept + trimmed
+  proof filter_none(trimmed, byte => byte != ' ')
+  proof filter_none(added, byte => byte != ' ')
+  proof filter_join(kept, trimmed, byte => byte != ' ')
+  proof filter_join(kept, added, byte => byte != ' ')
+  @content().pad_end(width)
+}
 
 fn Cell.padding(self) -> Int { @text.size - @content().size }
 

@@ -15,6 +15,8 @@ pub data Line {
 }
 
 pub fn read(text: Str) -> Line {
+  claim pieces.joined(result.pieces) == text.bytes
+
   as_text = Line { pieces: [Piece { kind: :other, text }] }
   if is_comment_or_title(text) { return as_text }
 
@@ -31,6 +33,8 @@ pub fn read(text: Str) -> Line {
 
 // The key is the first word after its label, unless a bar line comes first.
 fn Line.find_key(edit self) {
+  claim pieces.joined(@pieces) == pieces.joined(old @pieces)
+
   for edit piece in @pieces {
     if piece.text.lower_ascii() is "major" | "minor" { piece.kind = :other }
   }

@@ -15,10 +15,15 @@ const directions: List<Text> = [
   "n.c.", "n.c", "nc", "d.c.", "d.s.", "al", "to", "coda", "fine", "tacet",
 ]
 
-// The pieces' texts add up to the line.
+pub spec fn joined(all: [Piece]) -> [u8] { all.flat_map(piece => piece.text.bytes) }
+
 pub fn split(line: Str) -> List<Piece> {
+  claim joined(result) == line.bytes
+
   var pieces = List<Piece>(), rest = line
   while not rest.is_empty() {
+    invariant joined(pieces) + rest.bytes == line.bytes
+
     piece = first_piece(rest)
     pieces.push(piece)
     rest = rest[piece.text.size..]
@@ -28,6 +33,8 @@ pub fn split(line: Str) -> List<Piece> {
 }
 
 fn first_piece(text: Str) -> Piece {
+  claim text.starts_with(result.text)
+
   var scanner = scan.new(text)
   blanks = scanner.eat_chars_while(c => c.is_space())
   if not blanks.is_empty() { return Piece { kind: :other, text: blanks } }
@@ -51,8 +58,12 @@ fn first_piece(text: Str) -> Piece {
 
 // A word runs to the next blank, unless that's inside its own brackets, as in C7(b9, #11).
 fn first_word(text: Str) -> Str {
+  claim text.starts_with(result)
+
   var scanner = scan.new(text), depth = 0, has_mark = false
   while scanner.peek() is some(c) {
+    invariant scanner.text == text
+
     if c.is_space() {
       // A word that was marked for an unclosed bracket mustn't swallow its neighbors next time.
       if depth == 0 or has_mark or not eat_through(edit scanner, ")", group_enders) { break }
