@@ -53,7 +53,7 @@ Charts:
   doesn't change the exit code. A mistyped chord with no digit, alone on its line, passes as prose.
 - Square brackets always hold text, so ChordPro's `[C7]` isn't transposed.
 - The note after `Key:` is transposed, but `notes` doesn't list it.
-- Bar lines that were in one column stay in one column, by padding with spaces. Other spacing is
-  kept, so chords above lyrics can drift a little.
+- Bar lines that were in one column stay in one column, by padding with spaces, if the bar lines to
+  their left lined up too. Other spacing is kept, so chords above lyrics can drift a little.
 - Marks from an earlier run are dropped, and the symbols are judged again.
 - A byte-order mark at the start of a chart is dropped.

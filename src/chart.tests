@@ -1,4 +1,5 @@
 import random
+import ./dictionary { one_of }
 import ./horn { Horn }
 import ./naming { Style }
 import ./songbook
@@ -50,6 +51,39 @@ test "bar lines that lined up still do, and go back as they were" {
     """
   expect rewrite(concert, Part { to: :b_flat, style: :jazz }).output == trumpet
   expect rewrite(trumpet, Part { from: :b_flat, style: :jazz }).output == concert
+}
+
+// The columns of a line's bar lines.
+fn strokes(text: Str) -> List<Int> {
+  var columns = List<Int>()
+  for column, c in text.char_list() {
+    if c == '|' { columns.push(column) }
+  }
+
+  columns
+}
+
+test "any grid of bars stays a grid, with a space before each bar line" (
+  seed: u64,
+  to: Horn,
+  style: Style,
+  respell: Bool,
+) {
+  var rng = random.new(seed), chart = ""
+  for _ in 0..4 {
+    chart.add(one_of(["|  ", "|: "], edit rng))
+    for _ in 0..4 {
+      beats = one_of(["", "%", "E A", "Bb7 Eb7", "F#ø", "C-Δ9", "D♭6/9", "C9b9", "H7"], edit rng)
+      chart.add(beats.pad_end(8) + one_of([" |  ", " |: ", ":|  "], edit rng))
+    }
+
+    chart.add("\n")
+  }
+
+  output = rewrite(chart, Part { to, style, respell }).output
+  rows = output.lines().map(row => strokes(row))
+  expect rows.size == 4 and rows.all(row => row.size == 5 and row == rows[0])
+  expect output.count(" |") + output.count(" :|") == 16
 }
 
 test "bar lines that didn't line up keep their spacing" {
