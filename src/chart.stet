@@ -24,11 +24,15 @@ pub fn list_notes(chart: Str, part: Part) -> Report {
 pub fn rewrite(chart: Str, part: Part) -> Report {
   claim grid.ink(result.output.bytes)
     == chart.split_inclusive('\n').flat_map(text => ink_for(line.read(text).pieces, part))
+  claim result.has_marks
+    == chart.split_inclusive('\n').any(text => any_needs_mark(line.read(text).pieces))
 
   var report = Report {}, rows = List<Row>()
   for index, text in chart.split_inclusive('\n') {
     invariant rows.flat_map(row => row.ink()) == chart.split_inclusive('\n')[..index]
       .flat_map(done => ink_for(line.read(done).pieces, part))
+    invariant report.has_marks
+      == chart.split_inclusive('\n')[..index].any(done => any_needs_mark(line.read(done).pieces))
 
     rows.push(rewrite_line(text, part, index + 1, edit report))
   }
@@ -48,8 +52,13 @@ spec fn text_for(piece: Piece, part: Part) -> [u8] {
   marks.write(written, part.arrange(written), part.style).text.bytes
 }
 
+spec fn any_needs_mark(found: [Piece]) -> Bool {
+  found.any(piece => piece.kind == :word and marks.is_needed(marks.remove(piece.text)))
+}
+
 fn rewrite_line(text: Str, part: Part, line_number: Int, edit report: Report) -> Row {
   claim result.ink() == ink_for(line.read(text).pieces, part)
+  claim report.has_marks == (old report.has_marks or any_needs_mark(line.read(text).pieces))
 
   var cells = List<Cell>(), cell = Cell {}
   found = read_line(text, line_number, edit report).pieces
@@ -57,6 +66,7 @@ fn rewrite_line(text: Str, part: Part, line_number: Int, edit report: Report) ->
     invariant cell.bar.is_empty()
     invariant cells.flat_map(done => done.ink()) + grid.ink(cell.text.bytes)
       == ink_for(found[..at], part)
+    invariant report.has_marks == (old report.has_marks or any_needs_mark(found[..at]))
 
     match piece.kind {
       :word => cell.add(piece.text, rewrite_word(piece.text, part, line_number, edit report))

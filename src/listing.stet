@@ -6,8 +6,12 @@ import ./report { Report }
 import ./symbol { Symbol }
 
 pub fn list(symbols: [Text], part: Part) -> Report {
+  claim result.has_marks == symbols.any(written => marks.is_needed(written))
+
   var rows = List<List<Text>>(), has_marks = false
-  for written in symbols {
+  for at, written in symbols {
+    invariant has_marks == symbols[..at].any(done => marks.is_needed(done))
+
     reading = part.arrange(written)
     marked = marks.write(written, reading, part.style)
     if marked.problem is not none { has_marks = true }

@@ -75,6 +75,13 @@ fn run(options: Options) -> Report {
 }
 
 fn main() -> u8 {
+  // Short of an error, the whole report is printed, and the exit code says whether it has marks.
+  claim if result <= 1 {
+    any run(_) returned report {
+      io.printed() == report.output.bytes and (result == 1) == report.has_marks
+    }
+  }
+
   options = cli.read<Options>("chords") catch e { return cli.report(e) }
   report = run(options) catch e {
     return match e {

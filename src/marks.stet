@@ -7,9 +7,18 @@ const unreadable_mark = "<?>"
 
 pub data Marked { text: Text, problem: Text? }
 
+pub spec fn is_needed(written: Str) -> Bool {
+  not (symbol.parse(written) is some(chord) and chord.body is :playable(_))
+}
+
 // `reading` is none if `written` couldn't be read, and then it's kept as it was.
 pub fn write(written: Str, reading: Symbol?, style: Style) -> Marked {
   claim (result.problem is none) == (reading is some(known) and known.body is :playable(_))
+  claim match reading {
+    none => result.text == "{written}<?>"
+    some(known) if known.body is :playable(_) => result.text == known.name(style)
+    some(known) => result.text == "{known.name(style)}<!>"
+  }
 
   chord = reading else return Marked {
     text: "{written}{unreadable_mark}",

@@ -24,5 +24,11 @@ expect_text out 'Bb D F Ab C#'
 expect_exit 1 "$PROGRAM" spell 'C7b5#5'
 expect_text out 'C7b5#5<!>'
 
+# A part that couldn't be written out mustn't pass for a whole one.
+if [ -w /dev/full ]; then
+  expect_exit 3 sh -c '"$PROGRAM" spell C7 > /dev/full'
+  expect_text err 'the output is incomplete'
+fi
+
 expect_exit 0 "$PROGRAM" --help
 expect_text out usage
