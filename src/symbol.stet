@@ -1,9 +1,11 @@
 // A whole chord symbol: a root, what's stacked above it, and perhaps a separate bass note.
+import ./meaning
 import ./naming { Style }
 import ./note { Note }
 import ./stack { Contradiction, Stack }
 import ./suffix
-import ./words
+import ./tone { Tone }
+import ./words { Word }
 
 pub data Symbol { root: Note, body: Body, bass: Note? }
 
@@ -12,6 +14,17 @@ pub type Body = playable(Stack) | contradictory(written: Text, Contradiction)
 
 // Returns none if the text isn't a chord symbol.
 pub fn parse(text: Str) -> Symbol? {
+  claim if result is some(chord) { chord.bass == note_after_last_slash(text) }
+
+  // The root starts the text, and all the rest up to the bass is read for what it means.
+  claim if result is some(chord) {
+    note.read_start(if chord.bass is none { text } else { text.cut_last('/').0 })
+        is some((root, rest))
+      and chord.root == root
+      and suffix.parse(rest) is some(found)
+      and chord.body.means(found)
+  }
+
   (upper, bass) = split_bass(text)
   (root, written) = try note.read_start(upper)
   if written.starts_with("♮") { return none }  // In B♮7, it could belong to the B or to the 7.
@@ -21,6 +34,16 @@ pub fn parse(text: Str) -> Symbol? {
   }
 
   Symbol { root, body, bass }
+}
+
+spec fn note_after_last_slash(text: Str) -> Note? { note.parse(try text.cut_last('/').1) }
+
+spec fn Body.means(self, found: [Word]) -> Bool {
+  match self {
+    :playable(chord) => not meaning.is_contradictory(found)
+      and every tone: Tone { chord.has(tone) == meaning.plays(found, tone) }
+    :contradictory(_, _) => meaning.is_contradictory(found)
+  }
 }
 
 // Any other slash, as in C6/9, is part of the suffix.

@@ -19,6 +19,31 @@ test "a slash means a bass note only when a note name follows it" {
   expect read("C6/9/E") == Symbol { ..read("C6/9"), bass: Note(:e, 0) }
 }
 
+// A capital from A to G, and then only sharps or only flats.
+fn is_note_name(text: Str) -> Bool {
+  if text.get(0) is not some('A'..='G') { return false }
+  signs = text[1..]
+  signs.chars.all(c => c is '#' | '♯' | 'x') or signs.chars.all(c => c is 'b' | '♭')
+}
+
+test "so it is for any short text after the slash" {
+  scraps: List<Text> = [
+    "", "A", "B", "C", "D", "E", "F", "G", "H", "a", "e", "b", "♭", "#", "♯", "x", "9", "5", "m",
+    "M", "dd", "lt", "+", "-", " ", "(", ")",
+  ]
+
+  endings = scraps.flat_map(a => scraps.flat_map(b => scraps.map(c => a + b + c)))
+  upper = each("C", "F#m7", "C6/9", "Bb9b9")
+  for ending in Set.of(endings) {
+    found = parse("{upper}/{ending}")
+    expect (ending, found?.bass is not none) == (ending, is_note_name(ending))
+    if found is some(chord) and chord.bass is some(bass) {
+      expect chord == Symbol { ..read(upper), bass }
+      expect "{bass}" == ending.replace("♭", "b").replace("♯", "#").replace("x", "##")
+    }
+  }
+}
+
 test "a slash before anything else isn't guessed at" {
   expect parse(each("C/", "C/e", "C/H", "C/Bb7", "C/E/G", "/E")) is none
 }
