@@ -17,6 +17,12 @@ test "a label isn't a chord, but what follows it is" {
   expect chords("Key: F minor") == ["F"]
 }
 
+test "a label may be indented or end the chart, but its colon can't run into a word" {
+  expect chords("  A: C7") == ["C7"]
+  expect chords("A:") == []
+  expect chords("C7:F7") == ["C7", "F7"]
+}
+
 test "prose has no chords" {
   line = read(each("Bridge", "Tempo: 120", "Second Line", "Just a closer walk with thee"))
   expect line.pieces.size == 1 and line.pieces[0].kind == :other
@@ -33,4 +39,13 @@ test "a line with no bar is music if it has an unmistakable chord, or mostly cho
   expect chords("C F Gmim") == ["C", "F", "Gmim"]
   expect chords("H7") == ["H7"]
   expect chords("c am") == ["c", "am"]
+}
+
+test "a slash chord or a contradictory one is unmistakable" {
+  expect chords("C/E until the cue") == ["C/E", "until", "the", "cue"]
+  expect chords("Cmajmin until the cue") == ["Cmajmin", "until", "the", "cue"]
+}
+
+test "a line that's half chords is music, so that no chord is left in the wrong key" {
+  expect chords("F vamp") == ["F", "vamp"]
 }

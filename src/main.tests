@@ -93,6 +93,13 @@ test "chart rewrites a file or standard input" with scenarios {
   })
 }
 
+test "chart keeps line endings, tabs and blank lines" with scenarios {
+  with_tool(() => {
+    expect run_command("chart --to Bb", input: "\r\n\t# Très vif\r\n\r\n| F\t| N.C. | \r\n\n")
+      == CommandResult { stdout: "\r\n\t# Très vif\r\n\r\n| G\t| N.C. | \r\n\n" }
+  })
+}
+
 test "notes lists a chart's chords for a horn" with scenarios {
   stdout = """
     Bb7#9  C7#9  C E G Bb D#

@@ -95,6 +95,14 @@ test "added, suspended and omitted tones" {
   expect_formula("3 5 b7 9", ["9(no root)"])
 }
 
+test "rarer spellings" {
+  expect_formula("1 3 5 b7 11", ["7(11)", "7/11"])
+  expect_formula("1 3 b7", ["7(no 5th)", "7(no 2nd, no 5th)"])
+  expect_formula("1 4 5 #9", ["sus4+9"])
+  expect_formula("1 b3 #5", ["maug"])
+  expect_formula("1 b3 b7 b9 #9 #11 b13", ["malt"])
+}
+
 test "contradictions" {
   expect_formula("contradictory", ["majmin", "mM", "majm7", "m(add3)", "m7sus4", "m(no3)"])
   expect_formula("contradictory", ["7b5#5", "dimaug", "+b5", "dim(no5)", "5(b5)"])

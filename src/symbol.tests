@@ -61,5 +61,6 @@ test "a natural sign straight after the root isn't guessed at" {
 
 test "a contradictory suffix is kept as written, and clear of the root" {
   expect read("Cmin7sus4/G").name(:jazz) == "Cmin7sus4/G"
+  expect read("CM7(b7)").name(:standard) == "CM7(b7)"
   expect read("F#b5#5").name(:standard) == "F#(b5#5)"
 }
