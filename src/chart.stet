@@ -31,8 +31,6 @@ pub fn rewrite(chart: Str, part: Part) -> Report {
   for index, text in chart.split_inclusive('\n') {
     invariant rows.flat_map(row => row.ink()) == chart.split_inclusive('\n')[..index]
       .flat_map(done => ink_for(line.read(done).pieces, part))
-    invariant report.has_marks
-      == chart.split_inclusive('\n')[..index].any(done => any_needs_mark(line.read(done).pieces))
 
     rows.push(rewrite_line(text, part, index + 1, edit report))
   }

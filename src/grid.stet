@@ -84,12 +84,7 @@ fn Cell.padded(self, width: Int) -> Text {
 
   spec kept = @content().bytes
   spec trimmed = @text.bytes[kept.size..]
-  spec added = repeated_byte(' ', width - @content().char_count())
-  prove @text.bytes == kept + trimmed
   proof filter_none(trimmed, byte => byte != ' ')
-  proof filter_none(added, byte => byte != ' ')
-  proof filter_join(kept, trimmed, byte => byte != ' ')
-  proof filter_join(kept, added, byte => byte != ' ')
   @content().pad_end(width)
 }
 

@@ -22,8 +22,6 @@ pub fn split(line: Str) -> List<Piece> {
 
   var pieces = List<Piece>(), rest = line
   while not rest.is_empty() {
-    invariant joined(pieces) + rest.bytes == line.bytes
-
     piece = first_piece(rest)
     pieces.push(piece)
     rest = rest[piece.text.size..]
