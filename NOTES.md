@@ -11,6 +11,10 @@ SPEC.md is a short brief, so these were decided without the band.
   and the #9 may sound together.
 - **Is a contradictory symbol transposed?** Its root and bass are, so that no horn is left in the
   wrong key. The rest stays as it was written.
+- **Is "A Train", alone on a line, text or music?** Music, since half of its words could be chords.
+  So the `A` is transposed and `Train` is marked, which bends rule 7 to keep rule 2. The same goes for
+  `Composer: A Smith`. A line that's just `Go` is G diminished, and gets no mark. `Title:`, `#` or
+  square brackets keep such text as it is.
 
 ## Rules that must always hold
 
@@ -34,7 +38,8 @@ Symbols:
   `C/Bb7` are unreadable.
 - `-` and `+` straight after the root mean minor and augmented, except before a 5. `C7+` is `C7#5`.
 - `CΔ` is `Cmaj7`, `Cø` is `Cm7b5`, `C2` is `Cadd2`, and `C4` and `Csus` are `Csus4`.
-- An 11th chord keeps its 3rd. A 13th chord has an 11th only if it's minor.
+- An 11th chord keeps its 3rd. A 13th chord has an 11th only if it's minor, diminished or
+  half-diminished.
 - `alt` is the root, 3, b7, b9, #9, #11 and b13.
 - A chord's top number names its tone, so `C9b9` is contradictory and `C13b9` isn't.
 - Leaving out a tone that isn't there, as in `C13(no11)`, is accepted.

@@ -68,17 +68,52 @@ Every other word is taken as a chord. NOTES.md has the finer points.
 
 ## What's proved, and what's tested
 
-Proved, for a symbol that has already been read:
+The numbers are those of the rules in NOTES.md.
+
+**What a symbol means (5, 6).** Proved: once a suffix has been read as words, such as "minor" and
+"major 13", the chord has just the tones that src/meaning.stet gives those words. It's contradictory
+just when it would have two versions of a degree, other than b9 with #9, or asks for a tone that it
+omits. A symbol that can be read has a bass just when a note name follows its last slash.
+
+Only tested: which spellings stand for which words, what counts as a note name, and what's
+unreadable. The tests use a separate chord dictionary, with up to two changes to each chord, in mixed
+styles.
+
+**Spelling and transposing (1, 2, 3).** Proved, for a symbol that has been read:
 
 - Each note has the letter and the pitch that its interval from the root calls for.
 - After transposing, every note and the bass sound the same at concert pitch as they did before.
 - Transposing and then transposing back gives the same chord, with the same spelling.
-- Respelling keeps the pitch of the root and the bass and what's stacked on the root, and leaves
-  neither the root nor the bass with a double accidental.
-- Given the tones that a symbol names, implies and omits, the chord has every named tone, no omitted
-  one and nothing else that wasn't implied. It's contradictory just when it would have two versions
-  of a degree, other than b9 with #9, or names a tone that it omits.
 
-Reading and writing text is only tested. That covers what each spelling means, the slash rule, the
-marks, which name respelling picks, and a chart's layout. All 77,760 possible stacks of tones are
-written in both styles and read back, and generated charts are transposed there and back.
+Only tested: writing notes and symbols as text, and so the round trip through a written chart.
+Generated charts are transposed there and back.
+
+**Styles and respelling (4).** Proved: respelling keeps the pitch of the root and the bass, and what's
+stacked on the root. It gives a root on a white key its natural name, and leaves neither the root nor
+the bass with a double accidental.
+
+Only tested: which of a black key's names it picks, how it spells the bass, and that a style keeps a
+chord's notes. All 77,760 possible stacks of tones are written in both styles and read back.
+
+**Options.** Proved: in all three commands, any symbol that's rewritten follows the `--from`, `--to`,
+`--style` and `--respell` that were read from the command line. It's respelled only on request.
+
+Only tested: reading the command line, and the rows that `spell` and `notes` print. Each command is
+run with every combination of options.
+
+**Marks (6).** Proved: a contradictory symbol is written with `<!>`, an unreadable one is written as
+it was with `<?>`, and a playable one gets no mark. `chart` and `spell` report marks just when some
+symbol needs one. An exit code of 0 or 1 means that the whole report was printed, and 1 that it has
+marks.
+
+Only tested: which symbols `notes` finds in a chart, and the reasons and warnings.
+
+**The rest of a chart (7).** Proved: each word that's taken as a chord is replaced by its rewritten
+form, and every other character but a space is kept, in order.
+
+Only tested: which words are taken as chords, the spaces, and reading the file. Charts are generated
+from known signs, labels, titles and chords, and compared with what they should become.
+
+The proofs cover runs that don't crash. Arithmetic is checked as the program runs, but overflowing it
+would take a note with some 10^18 accidentals. Scripts run very long charts and lines through the
+built program.
