@@ -98,15 +98,16 @@ chord's notes. All 77,760 possible stacks of tones are written in both styles an
 **Options.** Proved: in all three commands, any symbol that's rewritten follows the `--from`, `--to`,
 `--style` and `--respell` that were read from the command line. It's respelled only on request.
 
-Only tested: reading the command line, and the rows that `spell` and `notes` print. Each command is
-run with every combination of options.
+Only tested: reading the command line, passing on the right command's report, and the rows that
+`spell` and `notes` print. Each command is run with every combination of options.
 
 **Marks (6).** Proved: a contradictory symbol is written with `<!>`, an unreadable one is written as
 it was with `<?>`, and a playable one gets no mark. `chart` and `spell` report marks just when some
 symbol needs one. An exit code of 0 or 1 means that the whole report was printed, and 1 that it has
 marks.
 
-Only tested: which symbols `notes` finds in a chart, and the reasons and warnings.
+Only tested: which symbols `notes` finds in a chart, dropping the marks of an earlier run, and the
+reasons and warnings.
 
 **The rest of a chart (7).** Proved: each word that's taken as a chord is replaced by its rewritten
 form, and every other character but a space is kept, in order.
