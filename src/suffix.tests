@@ -125,6 +125,27 @@ test "a bare number after an omission is too unclear to read" {
   expect_formula("1 3 5 b7 13", ["13(no9,no11)"])
 }
 
+test "a + after a bare triangle alters a tone, as it does after maj7" {
+  expect_formula("1 3 5 7 #11", ["Δ+11", "Δ7+11"])
+  expect_formula("1 3 #4 5 7", ["Δ+4"])
+  expect_formula("1 3 #5 7", ["Δ+", "Δ+5"])
+}
+
+test "a sign that could belong to the chord or to one of its tones is too unclear to read" {
+  expect_formula("unreadable", ["9aug11", "7aug9", "7(m9)", "7dim9", "sus+4", "m+7", "Δ+7"])
+  expect_formula("unreadable", ["7(9+)", "7/11+", "add9+", "7(9m)", "7(13M)", "m(7+)"])
+  expect_formula("unreadable", ["maj-7", "dim-7", "sus(2)"])
+}
+
+test "the same signs are read where they can mean only one thing" {
+  expect_formula("1 3 #5 b7 9", ["aug9", "9+", "9aug", "7+(9)", "7(9)+", "7(9+5)", "7add9aug5"])
+  expect_formula("1 3 #5 b7 b9", ["7b9+"])
+  expect_formula("1 3 5 7 9", ["add9maj7"])
+  expect_formula("1 3 9", ["add9omit5"])
+  expect_formula("1 b3 5 b7", ["m-7", "7m"])
+  expect_formula("1 4 5 b9", ["sus-9"])
+}
+
 test "nonsense" {
   expect_formula("unreadable", ["8", "77", "07", "7b", "7-", "add", "no", "add8", "7b11"])
   expect_formula("unreadable", ["7(b9", "7b9)", "()", "7/", "/3", "/5", "/e", "7,,9"])
