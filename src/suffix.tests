@@ -36,6 +36,34 @@ test "every chord in the dictionary has its tones, with up to two changes, in an
   }
 }
 
+// The ways that books and players write an altered tone, whether or not they can be read here.
+fn ways_to_write(change: Str) -> List<Text> {
+  signs: List<Text> = if change.starts_with("#") {
+    ["#", "+", "aug"]
+  } else {
+    ["b", "-", "m", "min", "dim", "°"]
+  }
+
+  number = change[1..]
+  signs.flat_map(sign => {
+    (before, after) = ("{sign}{number}", "{number}{sign}")
+    [before, "({before})", "/{before}", "({after})", "/{after}", "add{after}"]
+  })
+}
+
+test "however an altered tone is written, it's read as that tone or else marked" {
+  change = each("#4", "b5", "#5", "b6", "b9", "#9", "#11", "b13")
+  for entry in dictionary.entries {
+    var heads: List<Text> = [entry.quality + entry.number]
+    if entry.number == "maj7" { heads.push("{entry.quality}Δ") }
+    if heads == [""] { continue }  // A sign straight after the root is the chord's quality.
+    for written in heads.flat_map(head => ways_to_write(change).map(way => head + way)) {
+      if formula(written) is "unreadable" | "contradictory" { continue }
+      expect_formula(entry.tones_with([change]), [written])
+    }
+  }
+}
+
 test "triads" {
   expect_formula("1 3 5", ["", "maj", "M", "Maj", "major"])
   expect_formula("1 b3 5", ["m", "-", "mi", "min", "MI", "Min", "minor", "−"])
