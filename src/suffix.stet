@@ -1,4 +1,5 @@
 // Reads the part of a symbol between its root and its bass, such as `-7b5`, in any common style.
+import unicode
 import ./tone { Degree, Tone }
 import ./words { Height, Word }
 
@@ -28,6 +29,9 @@ const triangles: List<Text> = ["Δ", "∆", "△", "^"]
 const dashes: List<Text> = ["-", "−", "–"]
 const flats: List<Text> = ["b", "♭"] + dashes
 const sharps: List<Text> = ["#", "♯", "+"]
+
+// These name a chord's quality, but some charts put them after a number for that interval's.
+const trailing_signs: List<Text> = ["+", "aug", "dim", "°", "º", "o", "m", "mi", "min", "ma", "maj"]
 
 type Reader {
   rest: Str,
@@ -68,14 +72,52 @@ fn Reader.next(edit self) -> List<Word>? {
   if @eat("sus") { return @suspension() }
   if @eat_any(triangles) { return @after_major(:stacked_major(:seventh)) }
   if @eat_major() { return @after_major(:major) }
+  if @is_at_possible_hyphen() { return none }
   if @is_at_alteration(is_first) { return [try @added()] }
   if is_first and @eat_any(dashes) { return [:minor] }
   for (spelling, word) in plain_words {
-    if @eat(spelling) { return [word] }
+    if @eat(spelling) {
+      return if @could_alter_next(spelling, word) { none } else { [word] }
+    }
   }
 
   is_head = not @is_past_head()
-  bare_number(try @number(), is_first, is_head)
+  number = try @number()
+  if not is_head and @could_be_altered_by_next(number) { return none }
+  if number == 2 and @found.last() == :suspended { return none }  // Csus(2) may have no 4th.
+  bare_number(number, is_first, is_head)
+}
+
+fn Reader.peek_number(self) -> Int? {
+  var ahead = Reader { rest: @rest.trim_start() }
+  ahead.number()
+}
+
+// The dash of Cmaj-7 or Cdim-7 is hardly meant as a flat, which would undo the word before it.
+fn Reader.is_at_possible_hyphen(self) -> Bool {
+  var ahead = Reader { rest: @rest }
+  not @is_past_head()
+    and @found.last() is some(:major | :diminished)
+    and ahead.eat_any(dashes)
+    and ahead.number() != 5
+}
+
+// Whether a quality that was just read may belong to the number after it, and not to the chord.
+// C9aug11 may have a sharp 11th, C7(m9) a flat 9th, and Cm+7 a major 7th.
+fn Reader.could_alter_next(self, spelling: Str, word: Word) -> Bool {
+  not @found.is_empty()
+    and word is :minor | :diminished | :augmented
+    and @peek_number() is some(number)
+    and (number != 7 or spelling == "+")
+}
+
+// Whether a quality that comes next may belong to the number just read, as in C7(9+) and C7(9m).
+fn Reader.could_be_altered_by_next(self, number: Int) -> Bool {
+  (sign, after) = unicode.split_prefix_where(@rest, c => unicode.is_letter(c) or c is '+' | '°')
+  is_major_seventh = number == 7 and (sign == "M" or starts_no_case(sign, "ma"))  // on any reading
+  trailing_signs.any(known => sign.equals_no_case_ascii(known))
+    and Reader { rest: after }.peek_number() is none
+    and not is_major_seventh
 }
 
 fn bare_number(number: Int, is_first: Bool, is_head: Bool) -> List<Word>? {
@@ -106,7 +148,9 @@ fn find_tone(number: Int, raised: Int) -> Tone? {
 fn Reader.is_at_alteration(self, is_first: Bool) -> Bool {
   var ahead = Reader { rest: @rest }
   if ahead.eat("+") {
-    return ahead.number() is some(number) and (number == 5 or @is_past_head())
+    number = ahead.number() else return false
+    is_after_triangle = @found.has(:stacked_major(:seventh)) and number != 7
+    return number == 5 or @is_past_head() or is_after_triangle
   }
 
   if ahead.eat_any(dashes) { return not is_first or ahead.number() == 5 }
@@ -118,6 +162,7 @@ fn Reader.added(edit self) -> Word? {
   @rest = @rest.trim_start()
   raised = @accidental()
   number = try @number()
+  if raised is none and @could_be_altered_by_next(number) { return none }
   if number == 7 and raised is none { return :stacked(:seventh) }
   :add(try find_tone(number, raised else 0))
 }
