@@ -36,6 +36,23 @@ test "a possible chord in prose gets a warning and no mark" {
   }
 }
 
+test "a line of chords that can't be read is marked, and doesn't pass as prose" {
+  expect for_trumpet("Bb-Eb-F").output == "Bb-Eb-F<?>"
+  expect for_trumpet("Bb/d Eb/g").output == "Bb/d<?> Eb/g<?>"
+  expect for_trumpet("│ Bb │").output == "│<?> C │<?>"
+}
+
+test "such chords get a warning if they share their line with prose" {
+  expect for_trumpet("Bb-Eb until the cue").messages
+    == ["line 1: taken as text, though \"Bb-Eb\" could be a chord"]
+}
+
+test "initials, numbers and ornaments are still prose" {
+  text = each("Composer: A. Smith", "B.B. King", "Tempo: 120", "+++ ♪ +++", "Déjà vu", "Don't go!")
+  report = for_trumpet(text)
+  expect report.output == text and not report.has_marks
+}
+
 test "bar lines that lined up still do, and go back as they were" {
   concert = """
     |: Bb7#9 | E7 A7 | CΔ7  |
