@@ -170,6 +170,51 @@ test "a generated chart has each of its symbols listed, and nothing else" {
   })
 }
 
+// What a writer, or a word processor, might put between chords or around them.
+const glue: List<Text> = [
+  "-",
+  "--",
+  "–",
+  ",",
+  ";",
+  ".",
+  "...",
+  "/",
+  "\\",
+  "*",
+  "_",
+  "!",
+  "?",
+  "'",
+  "\"",
+  "\{",
+  "}",
+  "<",
+  ">",
+  "→",
+  "│",
+  "‖",
+  "𝄆",
+  "♮",
+  "\u{200b}",
+  "\u{fe0f}",
+]
+
+test "whatever stands around a chord, it's never left in the wrong key without a word" {
+  chord = each("C", "Bb", "F#m", "E♭", "AΔ", "Gsus", "D7")
+  for sign in glue {
+    for gap in ["", " "] {
+      (start, end) = (sign + gap, gap + sign)
+      for text in [chord + end, start + chord, start + chord + end, chord + end + gap + chord] {
+        alone = for_trumpet(text)
+        expect (text, alone.has_marks or not alone.output.contains(chord)) == (text, true)
+        in_prose = for_trumpet("Play {text} until the cue")
+        expect (text, in_prose.messages.is_empty()) == (text, false)
+      }
+    }
+  }
+}
+
 // Charts are generated from these, so that they often hold chords, and near misses.
 const scraps: List<Text> = [
   " ", " ", " ", " ", "\n", "|", " | ", ":", "(", ")", "[", "]", "/", ",", "%", "<?>", "<!>", " C",
