@@ -58,6 +58,8 @@ Charts:
 - A line with no bar line is prose if most of its words are no kind of chord, and the rest could only
   be three-note chords, as "A" and "Go" could. Such a possible chord gets a warning, but no mark, and
   doesn't change the exit code. A mistyped chord with no digit, alone on its line, passes as prose.
+- A line of nothing but chords, numbers and signs is never prose. So `Bb-Eb-F` is marked, and so is a
+  lone `A.` or `Go!`.
 - A label's colon needs a space or the line's end after it, so the `Intro` of `Intro:C7` is marked.
   `Title:` doesn't need one. A label that looks like a chord, as `A2:` does, isn't transposed.
 - Square brackets always hold text, so ChordPro's `[C7]` isn't transposed.

@@ -28,7 +28,7 @@ pub fn read(text: Str) -> Line {
 
   words = line.pieces.filter(piece => piece.kind == :word).map(piece => marks.remove(piece.text))
   if line.pieces.any(piece => piece.kind == :bar) or not is_prose(words) { return line }
-  Line { ..as_text, passed_over: words.first_where(word => symbol.parse(word) is not none) }
+  Line { ..as_text, passed_over: words.first_where(word => holds_chord(word)) }
 }
 
 // The key is the first word after its label, unless a bar line comes first.
@@ -55,13 +55,20 @@ fn find_label(all: [Piece]) -> Int? {
   if all[at].kind == :word and has_colon { at } else { none }
 }
 
-type Likeness = chord | either | english
+type Likeness =
+  | chord
+  | either    // A, Am or Go
+  | garbled   // only chords and signs, but unreadable, as Bb-Eb and "A." are
+  | wordless  // 120 or │
+  | english
 
 // Prose may hold a few words such as "A", "Am" and "Go", but nothing that could only be a chord.
+// It takes some English to outweigh a possible chord.
 fn is_prose(words: [Str]) -> Bool {
   kinds = words.map(word => likeness(word))
   not kinds.has(:chord)
-    and kinds.count(kind => kind == :english) > kinds.count(kind => kind == :either)
+    and 2 * kinds.count(kind => kind == :either) < kinds.size
+    and (kinds.has(:english) or kinds.all(kind => kind == :wordless))
 }
 
 fn likeness(word: Str) -> Likeness {
@@ -71,11 +78,28 @@ fn likeness(word: Str) -> Likeness {
   }
 
   // These are probably mistyped chords, such as H7 or em, which should be marked.
-  first = word.first_chars(1)
-  if first.bytes.any(byte => byte.is_letter()) and word.bytes.any(byte => byte.is_digit()) {
+  if word.get(0) is some(first) and first.is_letter() and word.bytes.any(byte => byte.is_digit()) {
     return :chord
   }
 
-  capitalized = first.upper_ascii() + word[first.size..]
-  if symbol.parse(capitalized) is none { :english } else { :either }
+  if is_chord_in_any_case(word) { return :either }
+  found = names_in(word)
+  if found.is_empty() { return :wordless }
+  if found.all(name => is_chord_in_any_case(name)) { :garbled } else { :english }
+}
+
+fn is_chord_in_any_case(word: Str) -> Bool {
+  first = word.first_chars(1)
+  symbol.parse(first.upper_ascii() + word[first.size..]) is not none
+}
+
+fn holds_chord(word: Str) -> Bool {
+  symbol.parse(word) is not none or names_in(word).any(name => symbol.parse(name) is not none)
+}
+
+// The parts of a word that have letters, such as the Bb7 and the F#m of "*Bb7-F#m*".
+fn names_in(word: Str) -> List<Str> {
+  unicode
+    .split_where(word, c => not (unicode.is_letter(c) or c.is_digit() or c is '#' | '♯' | '♭'))
+    .filter(name => name.chars.any(c => unicode.is_letter(c)))
 }
