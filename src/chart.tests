@@ -53,6 +53,10 @@ test "initials, numbers and ornaments are still prose" {
   expect report.output == text and not report.has_marks
 }
 
+test "a title doesn't swallow a chart whose lines end in a bare CR" {
+  expect for_trumpet("Title: Rampart\r| Bb7 | Eb7 |\r").output == "Title: Rampart\r| C7 | F7 |\r"
+}
+
 test "bar lines that lined up still do, and go back as they were" {
   concert = """
     |: Bb7#9 | E7 A7 | CΔ7  |
