@@ -166,6 +166,18 @@ test "a chart whose chords need no change comes back byte for byte, padding and 
   })
 }
 
+test "a chart is read the same way, whichever of Unicode's line breaks it uses" {
+  ending = each("\r\n", "\r", "\u{b}", "\u{c}", "\u{85}", "\u{2028}", "\u{2029}")
+  var rng = random.new(1)
+  for _ in 0..500 {
+    usual = songbook.generate(edit rng).concert.replace("\r", "")
+    (other, expected) = (usual.replace("\n", ending), for_trumpet(usual))
+    expect for_trumpet(other)
+      == Report { ..expected, output: expected.output.replace("\n", ending) }
+    expect list_notes(other, Part {}) == list_notes(usual, Part {})
+  }
+}
+
 test "a generated chart has each of its symbols listed, and nothing else" {
   for_many_songs(song => {
     report = list_notes(song.concert, Part {})
