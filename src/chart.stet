@@ -10,7 +10,7 @@ import ./report { Report }
 // Lists each symbol once, in the order in which they first appear.
 pub fn list_notes(chart: Str, part: Part) -> Report {
   var warnings = Report {}, symbols = Set<Text>()
-  for index, text in chart.split_inclusive('\n') {
+  for index, text in line.split(chart) {
     found = read_line(text, index + 1, edit warnings)
     for at, piece in found.pieces {
       if piece.kind == :word and at != found.key_at { symbols.add(marks.remove(piece.text)) }
@@ -23,14 +23,13 @@ pub fn list_notes(chart: Str, part: Part) -> Report {
 // Rewrites the chart for one player, changing only its chords and the padding before bar lines.
 pub fn rewrite(chart: Str, part: Part) -> Report {
   claim grid.ink(result.output.bytes)
-    == chart.split_inclusive('\n').flat_map(text => ink_for(line.read(text).pieces, part))
-  claim result.has_marks
-    == chart.split_inclusive('\n').any(text => any_needs_mark(line.read(text).pieces))
+    == line.split(chart).flat_map(text => ink_for(line.read(text).pieces, part))
+  claim result.has_marks == line.split(chart).any(text => any_needs_mark(line.read(text).pieces))
 
   var report = Report {}, rows = List<Row>()
-  for index, text in chart.split_inclusive('\n') {
-    invariant rows.flat_map(row => row.ink()) == chart.split_inclusive('\n')[..index]
-      .flat_map(done => ink_for(line.read(done).pieces, part))
+  for index, text in line.split(chart) {
+    invariant rows.flat_map(row => row.ink())
+      == line.split(chart)[..index].flat_map(done => ink_for(line.read(done).pieces, part))
 
     rows.push(rewrite_line(text, part, index + 1, edit report))
   }

@@ -244,7 +244,7 @@ fn chart_from(choices: [u8]) -> Text {
 
 // What each word that's meant as a chord is read as, in order.
 fn readings(chart: Str) -> List<symbol.Symbol?> {
-  chart.split_inclusive('\n').flat_map(text => {
+  line.split(chart).flat_map(text => {
     words = line.read(text).pieces.filter(piece => piece.kind == :word)
     words.map(piece => symbol.parse(marks.remove(piece.text)))
   })

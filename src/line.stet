@@ -1,7 +1,8 @@
-// Decides which words of a chart's line are meant as chords.
+// Splits a chart into lines, and decides which words of each are meant as chords.
 //
 // Nothing here depends on a chord's root or style, so a rewritten chart is read as its original
 // was.
+import scan
 import unicode
 import ./marks
 import ./pieces { Piece }
@@ -12,6 +13,34 @@ pub data Line {
   // A word that could be a chord, on a line that was taken as prose.
   passed_over: Str? = none,
   key_at: Int? = none,  // the piece that is the Bb of "Key: Bb", which is transposed but not played
+}
+
+// Each line keeps its ending.
+pub fn split(chart: Str) -> List<Str> {
+  claim result.flat_map(text => text.bytes) == chart.bytes
+
+  var lines = List<Str>(), rest = chart
+  while not rest.is_empty() {
+    text = first_line(rest)
+    lines.push(text)
+    rest = rest[text.size..]
+  }
+
+  lines
+}
+
+fn first_line(text: Str) -> Str {
+  claim text.starts_with(result)
+
+  var scanner = scan.new(text)
+  _ = scanner.eat_chars_while(c => not is_line_break(c))
+  if not scanner.eat("\r\n") { _ = scanner.next() }
+  scanner.text_since(0)
+}
+
+// These are all of Unicode's. Word processors use some of the rarer ones.
+fn is_line_break(c: Char) -> Bool {
+  c is '\n' | '\r' | '\u{b}' | '\u{c}' | '\u{85}' | '\u{2028}' | '\u{2029}'
 }
 
 pub fn read(text: Str) -> Line {
