@@ -100,6 +100,13 @@ test "chart keeps line endings, tabs and blank lines" with scenarios {
   })
 }
 
+test "charts that were joined into a set list are read as they are alone" with scenarios {
+  with_tool(() => {
+    expect run_command("chart --to Bb", input: "\u{feff}Title: A Tune\n| Bb |\n".repeat(2))
+      == CommandResult { stdout: "Title: A Tune\n| C |\n".repeat(2) }
+  })
+}
+
 test "notes lists a chart's chords for a horn" with scenarios {
   stdout = """
     Bb7#9  C7#9  C E G Bb D#
