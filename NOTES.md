@@ -68,4 +68,4 @@ Charts:
   their left lined up too. Other spacing is kept, so chords above lyrics can drift a little.
 - Marks from an earlier run are dropped, and the symbols are judged again.
 - A line ends at any of Unicode's line breaks, such as LF, CR or a form feed, and keeps its ending.
-- A byte-order mark at the start of a chart is dropped.
+- Byte-order marks are dropped.

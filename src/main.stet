@@ -62,7 +62,9 @@ const exit_output_lost: u8 = 3
 fn read_chart(file: cli.FileOrDash?) -> Text {
   path = if file is some(named) { named.path() } else { none }
   text = io.reader_or_stdin(path).read_all().into_text() else fail NotText {}
-  text.trim_prefix("\u{feff}")  // Some editors start a file with a byte-order mark.
+
+  // Some editors start a file with a byte-order mark, and a set list may join several such files.
+  text.replace("\u{feff}", "")
 }
 
 fn run(options: Options) -> Report {
