@@ -131,6 +131,17 @@ test "a chart's notes are listed once for each symbol, and not for its key" {
   expect list_notes("", Part {}) == Report {}
 }
 
+test "the key is transposed or marked, whatever follows it" {
+  expect for_trumpet("Key: Bb   Tempo: 120") == Report { output: "Key: C   Tempo: 120" }
+  expect for_trumpet("Key: F blues") == Report { output: "Key: G blues" }
+  expect for_trumpet("Key: Bflat").output == "Key: Bflat<?>"
+}
+
+test "a word that would change the key's meaning is marked" {
+  word = each("flat", "Sharp", "#", "♭", "concert")
+  expect for_trumpet("Key: E {word}, nice and slow").output == "Key: F# {word}<?>, nice and slow"
+}
+
 test "chords that share a line with the key are listed" {
   expect list_notes(each("Key: F | C7 |", "Key: | C7 |", "Key: F minor C7"), Part {})
     == Report { output: "C7  C7  C E G Bb\n" }
