@@ -39,12 +39,15 @@ const gaps: List<Text> = [" ", " ", " ", "  ", "     ", "\t", "\u{a0}"]
 const labels: List<Text> = ["Intro:", "A:", "B2:", "SOLO:", "Entrée:"]
 const endings: List<Text> = ["\n", "\n", "\r\n", "  \n"]
 
-const lines_of_text: List<Text> = [
-  "",
+const comments_and_titles: List<Text> = [
   "Title: A Blues in Bb7 | take 2",
   "title:C7",
   "# Try C7  | F7 |   here",
   "  #C7",
+]
+
+const prose: List<Text> = [
+  "",
   "Bridge",
   "Tempo: 120",
   "Just a closer  walk with thee,",
@@ -58,7 +61,7 @@ pub fn generate(edit rng: Rng) -> Song {
   for at in 0..1 + rng.below(6) {
     if at > 0 { song.keep(one_of(endings, edit rng)) }
     match rng.below(8) {
-      0 | 1 => song.keep(one_of(lines_of_text, edit rng))
+      0 | 1 => song.keep(one_of(comments_and_titles + prose, edit rng))
       2 => song.add_key(edit rng)
       else => song.add_music(edit rng)
     }
@@ -79,6 +82,7 @@ fn Song.add_key(edit self, edit rng: Rng) {
   @keep(one_of(["Key: ", "KEY:  "], edit rng))
   @change("Ab", "Bb")
   @keep(one_of(["", " major", " Minor"], edit rng))
+  if rng.below(2) == 0 { @keep(one_of(gaps, edit rng) + one_of(prose, edit rng)) }
 }
 
 fn Song.add_music(edit self, edit rng: Rng) {
