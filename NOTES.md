@@ -63,7 +63,8 @@ Charts:
 - A label's colon needs a space or the line's end after it, so the `Intro` of `Intro:C7` is marked.
   `Title:` doesn't need one. A label that looks like a chord, as `A2:` does, isn't transposed.
 - Square brackets always hold text, so ChordPro's `[C7]` isn't transposed.
-- The note after `Key:` is transposed, but `notes` doesn't list it.
+- If a line starts with `Key:`, the next word is transposed or marked, but `notes` doesn't list it.
+  Prose may follow it. `flat`, `sharp` and `concert` are marked there, since they change its meaning.
 - Bar lines that were in one column stay in one column, by padding with spaces, if the bar lines to
   their left lined up too. Other spacing is kept, so chords above lyrics can drift a little.
 - Marks from an earlier run are dropped, and the symbols are judged again.

@@ -55,9 +55,15 @@ pub fn read(text: Str) -> Line {
     if line.pieces[at].text.equals_no_case_ascii("key") { line.find_key() }
   }
 
-  words = line.pieces.filter(piece => piece.kind == :word).map(piece => marks.remove(piece.text))
-  if line.pieces.any(piece => piece.kind == :bar) or not is_prose(words) { return line }
-  Line { ..as_text, passed_over: words.first_where(word => holds_chord(word)) }
+  // The key is transposed whatever follows it, so it has no say in whether the rest is prose.
+  rest = line.pieces[if line.key_at is some(key_at) { key_at + 1 } else { 0 }..]
+  words = rest.filter(piece => piece.kind == :word).map(piece => marks.remove(piece.text))
+  if rest.any(piece => piece.kind == :bar) or not is_prose(words) { return line }
+
+  passed_over = words.first_where(word => holds_chord(word))
+  if line.key_at is none { return Line { ..as_text, passed_over } }
+  line.keep_prose_after_key()
+  Line { ..line, passed_over }
 }
 
 // The key is the first word after its label, unless a bar line comes first.
@@ -70,6 +76,18 @@ fn Line.find_key(edit self) {
 
   at = @pieces.find_where(piece => piece.kind != :other) else return
   if @pieces[at].kind == :word { @key_at = at }
+}
+
+// "Key: E flat" and "Key: Bb concert" would be false once transposed, so those words get marked.
+const key_changers: List<Text> = ["flat", "sharp", "♭", "#", "♯", "concert"]
+
+fn Line.keep_prose_after_key(edit self) {
+  claim pieces.joined(@pieces) == pieces.joined(old @pieces)
+
+  for at, edit piece in @pieces {
+    changes_key = key_changers.has(marks.remove(piece.text).lower_ascii())
+    if at != @key_at and not changes_key { piece.kind = :other }
+  }
 }
 
 fn is_comment_or_title(text: Str) -> Bool {
