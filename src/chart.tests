@@ -142,6 +142,11 @@ test "a word that would change the key's meaning is marked" {
   expect for_trumpet("Key: E {word}, nice and slow").output == "Key: F# {word}<?>, nice and slow"
 }
 
+test "a minor key is respelled as a minor key" {
+  expect rewrite("Key: B minor\n| Bm |", Part { to: :b_flat, respell: true }).output
+    == "Key: C# minor\n| C#m |"
+}
+
 test "chords that share a line with the key are listed" {
   expect list_notes(each("Key: F | C7 |", "Key: | C7 |", "Key: F minor C7"), Part {})
     == Report { output: "C7  C7  C E G Bb\n" }
