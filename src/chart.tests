@@ -147,6 +147,17 @@ test "a minor key is respelled as a minor key" {
     == "Key: C# minor\n| C#m |"
 }
 
+test "every key has the same root as its own chord, for every horn, respelled or not" {
+  (mode, quality) = each(("", ""), (" major", ""), ("m", "m"), (" minor", "m"), (" Min", "m"))
+  part = Part { to: each(Horn.all), respell: each(false, true) }
+  for letter in "ABCDEFG".chars {
+    for root in ["{letter}b", "{letter}", "{letter}#"] {
+      new_root = rewrite(root + quality, part).output.trim_suffix("m")
+      expect rewrite("Key: {root}{mode}", part).output == "Key: {new_root}{mode}"
+    }
+  }
+}
+
 test "chords that share a line with the key are listed" {
   expect list_notes(each("Key: F | C7 |", "Key: | C7 |", "Key: F minor C7"), Part {})
     == Report { output: "C7  C7  C E G Bb\n" }
