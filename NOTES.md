@@ -51,6 +51,7 @@ Respelling:
 
 - A white key gets its natural name. A black key gets the name that gives the chord fewer
   accidentals, and a tie keeps the nearer name. In a contradictory chord only the root counts.
+- The `B` of `Key: B minor` is respelled as the root of `Bm` would be.
 - The bass is spelled as it is in the chord, unless that takes a double accidental.
 
 Charts:

@@ -46,7 +46,7 @@ spec fn ink_for(found: [Piece], part: Part) -> [u8] {
 spec fn text_for(piece: Piece, part: Part) -> [u8] {
   if piece.kind != :word { return piece.text.bytes }
   written = marks.remove(piece.text)
-  marks.write(written, part.arrange(written), part.style).text.bytes
+  marks.write(written, part.arrange(written, piece.is_minor_key), part.style).text.bytes
 }
 
 spec fn any_needs_mark(found: [Piece]) -> Bool {
@@ -66,7 +66,7 @@ fn rewrite_line(text: Str, part: Part, line_number: Int, edit report: Report) ->
     invariant report.has_marks == (old report.has_marks or any_needs_mark(found[..at]))
 
     match piece.kind {
-      :word => cell.add(piece.text, rewrite_word(piece.text, part, line_number, edit report))
+      :word => cell.add(piece.text, rewrite_word(piece, part, line_number, edit report))
       :other => cell.add(piece.text, piece.text)
       :bar => {
         cell.bar = piece.text
@@ -87,9 +87,9 @@ fn read_line(text: Str, line_number: Int, edit report: Report) -> Line {
   found
 }
 
-fn rewrite_word(word: Str, part: Part, line_number: Int, edit report: Report) -> Text {
-  written = marks.remove(word)
-  marked = marks.write(written, part.arrange(written), part.style)
+fn rewrite_word(word: Piece, part: Part, line_number: Int, edit report: Report) -> Text {
+  written = marks.remove(word.text)
+  marked = marks.write(written, part.arrange(written, word.is_minor_key), part.style)
   if marked.problem is some(problem) {
     report.messages.push("line {line_number}: \"{written}\" is {problem}")
     report.has_marks = true

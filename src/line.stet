@@ -75,7 +75,11 @@ fn Line.find_key(edit self) {
   }
 
   at = @pieces.find_where(piece => piece.kind != :other) else return
-  if @pieces[at].kind == :word { @key_at = at }
+  if @pieces[at].kind != :word { return }
+  @key_at = at
+  mode = @pieces[at + 1..].first_where(piece => not piece.text.is_blank())
+  is_minor = mode is some(next) and next.text.lower_ascii() is "minor" | "min" | "mi" | "m"
+  @pieces[at].is_minor_key = is_minor
 }
 
 // "Key: E flat" and "Key: Bb concert" would be false once transposed, so those words get marked.

@@ -37,7 +37,7 @@ Options is cli.Cli {
 }
 
 // Every command arranges its symbols by the options that were given.
-claim before Part.arrange(part, _) {
+claim before Part.arrange(part, _, _) {
   any cli.read<Options>(_, _, _, _, _) returned options {
     part.from == options.from and part.to == options.to and part.respell == options.respell
   }
@@ -45,7 +45,7 @@ claim before Part.arrange(part, _) {
 
 // What's written out is the symbol that was just arranged, in the style that was asked for.
 claim before marks.write(written, reading, style) {
-  (last Part.arrange(_, given) returned arranged and given == written and arranged == reading)
+  (last Part.arrange(_, given, _) returned arranged and given == written and arranged == reading)
     and any cli.read<Options>(_, _, _, _, _) returned options { style == options.style }
 }
 

@@ -8,7 +8,7 @@ import ./symbol { Symbol }
 pub data Part { from: Horn = :c, to: Horn = :c, style: Style = :standard, respell: Bool = false }
 
 // Returns the symbol as this player needs it, or none if the text isn't one.
-pub fn Part.arrange(self, written: Str) -> Symbol? {
+pub fn Part.arrange(self, written: Str, is_minor_key: Bool = false) -> Symbol? {
   claim (result is none) == (symbol.parse(written) is none)
   claim if symbol.parse(written) is some(given) and result is some(arranged) {
     arranged.body == given.body
@@ -22,7 +22,7 @@ pub fn Part.arrange(self, written: Str) -> Symbol? {
   }
 
   exact = horn.transpose(try symbol.parse(written), @from, @to)
-  if @respell { respelling.respell(exact) } else { exact }
+  if @respell { respelling.respell(exact, is_minor_key) } else { exact }
 }
 
 // The player sounds the pitch that was given, and reads its exact spelling unless they asked not

@@ -2,7 +2,12 @@
 import scan { Scanner }
 
 pub type Kind = bar | word | other
-pub data Piece { kind: Kind, text: Str }
+
+pub data Piece {
+  kind: Kind,
+  text: Str,
+  is_minor_key: Bool = false,  // whether it's the B of "Key: B minor"
+}
 
 const bar_signs = ascii_set("|:")
 const punctuation = ascii_set("()[],")

@@ -1,6 +1,7 @@
 // Trades an exact but awkward spelling, such as D#7, for one that's easier to read, such as Eb7.
 import ./note { Note, piano_key }
 import ./symbol { Symbol }
+import ./tone { Tone }
 
 // Twelve fifths up is the same piano key under another name.
 const fifths_per_circle = 12
@@ -9,12 +10,15 @@ const fifths_per_circle = 12
 const flattest_plain = -6
 const sharpest_plain = 10
 
+const minor_triad: List<Tone> = [:root, :minor_third, :fifth]
+
 // A white key has its natural name, and a black key has just one accidental.
 pub spec fn is_plain(name: Note) -> Bool {
   name.sharps().abs() == if piano_key(name) is 1 | 3 | 6 | 8 | 10 { 1 } else { 0 }
 }
 
-pub fn respell(chord: Symbol) -> Symbol {
+// The note that names a minor key is respelled as the root of a minor chord would be.
+pub fn respell(chord: Symbol, is_minor_key: Bool = false) -> Symbol {
   claim result.body == chord.body
   claim piano_key(result.root) == piano_key(chord.root) and is_plain(result.root)
   claim (result.bass is none) == (chord.bass is none)
@@ -23,14 +27,15 @@ pub fn respell(chord: Symbol) -> Symbol {
   }
 
   (near, far) = plain_names(chord.root)
-  root = if accidentals(chord, far) < accidentals(chord, near) { far } else { near }
+  counted = if is_minor_key { minor_triad } else { tones_of(chord) }
+  root = if accidentals(counted, far) < accidentals(counted, near) { far } else { near }
   bass = chord.bass else return Symbol { ..chord, root }
   moved_bass = bass.moved(root.fifths - chord.root.fifths)
   proof note.a_fifth_is_seven_keys(bass)
   proof note.a_fifth_is_seven_keys(moved_bass)
   prove (root.fifths - chord.root.fifths).floor_mod(fifths_per_circle) == 0
   prove piano_key(moved_bass) == piano_key(bass)
-  Symbol { ..chord, root, bass: respell_bass(moved_bass, notes_from(chord, root)) }
+  Symbol { ..chord, root, bass: respell_bass(moved_bass, counted.map(tone => tone.above(root))) }
 }
 
 // A black key's two plain names, with the one that's nearer to `written` first. A white key has
@@ -64,14 +69,14 @@ fn is_same_key(one: Note, other: Note) -> Bool {
   one.fifths.floor_mod(fifths_per_circle) == other.fifths.floor_mod(fifths_per_circle)
 }
 
-fn accidentals(chord: Symbol, root: Note) -> Int {
-  notes_from(chord, root).sum(each_note => each_note.sharps().abs())
+fn accidentals(tones: [Tone], root: Note) -> Int {
+  tones.sum(tone => tone.above(root).sharps().abs())
 }
 
-// The chord's notes if it had this root. Only the root of a contradictory chord is known.
-fn notes_from(chord: Symbol, root: Note) -> List<Note> {
+// Only the root of a contradictory chord is known.
+fn tones_of(chord: Symbol) -> List<Tone> {
   match chord.body {
-    :playable(stack) => symbol.notes(root, stack)
-    :contradictory(_, _) => [root]
+    :playable(stack) => stack.tones
+    :contradictory(_, _) => [:root]
   }
 }
