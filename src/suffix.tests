@@ -174,6 +174,11 @@ test "the same signs are read where they can mean only one thing" {
   expect_formula("1 4 5 b9", ["sus-9"])
 }
 
+test "the M of 7M describes the 7th, and not the 3rd" {
+  expect_formula("1 b3 5 7", ["m7M", "m(7M)", "-7maj"])
+  expect_formula("1 4 5 7", ["7Msus4"])
+}
+
 test "nonsense" {
   expect_formula("unreadable", ["8", "77", "07", "7b", "7-", "add", "no", "add8", "7b11"])
   expect_formula("unreadable", ["7(b9", "7b9)", "()", "7/", "/3", "/5", "/e", "7,,9"])
