@@ -64,6 +64,16 @@ test "however an altered tone is written, it's read as that tone or else marked"
   }
 }
 
+test "a sign for major means the same on either side of its number" {
+  sign = each("M", "maj")
+  for entry in dictionary.entries {
+    number = entry.number.strip_prefix("maj") else continue
+    for change in dictionary.changes {
+      expect_formula(entry.tones_with([change]), ["{entry.quality}{number}{sign}({change})"])
+    }
+  }
+}
+
 test "triads" {
   expect_formula("1 3 5", ["", "maj", "M", "Maj", "major"])
   expect_formula("1 b3 5", ["m", "-", "mi", "min", "MI", "Min", "minor", "−"])
