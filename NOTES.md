@@ -39,7 +39,7 @@ Symbols:
 - `-` and `+` straight after the root mean minor and augmented, except before a 5. `C7+` is `C7#5`.
 - A sign that could belong to the chord or to the number beside it is unreadable, as in `C9aug11`,
   `C7(9+)`, `C7(m9)` and `Cm+7`. So are `Cmaj-7`, `Cdim-7` and `Csus(2)`.
-- `CΔ` is `Cmaj7`, `Cø` is `Cm7b5`, `C2` is `Cadd2`, and `C4` and `Csus` are `Csus4`.
+- `CΔ` and `C7M` are `Cmaj7`, `Cø` is `Cm7b5`, `C2` is `Cadd2`, and `C4` and `Csus` are `Csus4`.
 - An 11th chord keeps its 3rd. A 13th chord has an 11th only if it's minor, diminished or
   half-diminished.
 - `alt` is the root, 3, b7, b9, #9, #11 and b13.

@@ -83,7 +83,11 @@ fn Reader.next(edit self) -> List<Word>? {
 
   is_head = not @is_past_head()
   number = try @number()
-  if not is_head and @could_be_altered_by_next(number) { return none }
+  if height(number) is some(top) and (is_head or number == 7) and @eat_trailing_major() {
+    return [:stacked_major(top)]
+  }
+
+  if not is_head and @could_be_altered_by_next() { return none }
   if number == 2 and @found.last() == :suspended { return none }  // Csus(2) may have no 4th.
   bare_number(number, is_first, is_head)
 }
@@ -112,12 +116,10 @@ fn Reader.could_alter_next(self, spelling: Str, word: Word) -> Bool {
 }
 
 // Whether a quality that comes next may belong to the number just read, as in C7(9+) and C7(9m).
-fn Reader.could_be_altered_by_next(self, number: Int) -> Bool {
+fn Reader.could_be_altered_by_next(self) -> Bool {
   (sign, after) = unicode.split_prefix_where(@rest, c => unicode.is_letter(c) or c is '+' | '°')
-  is_major_seventh = number == 7 and (sign == "M" or starts_no_case(sign, "ma"))  // on any reading
   trailing_signs.any(known => sign.equals_no_case_ascii(known))
     and Reader { rest: after }.peek_number() is none
-    and not is_major_seventh
 }
 
 fn bare_number(number: Int, is_first: Bool, is_head: Bool) -> List<Word>? {
@@ -162,7 +164,7 @@ fn Reader.added(edit self) -> Word? {
   @rest = @rest.trim_start()
   raised = @accidental()
   number = try @number()
-  if raised is none and @could_be_altered_by_next(number) { return none }
+  if raised is none and @could_be_altered_by_next() { return none }
   if number == 7 and raised is none { return :stacked(:seventh) }
   :add(try find_tone(number, raised else 0))
 }
@@ -200,6 +202,15 @@ fn Reader.eat_major(edit self) -> Bool {
   is_short = ["madd", "malt", "maug"].any(start => starts_no_case(@rest, start))
   (not is_short and @eat_any(["major", "maj", "ma"]))
     or (not starts_no_case(@rest, "mi") and @eat("M"))
+}
+
+// The M of Cm7M goes with the 7 before it, but that of Cm9M7 or C9M(7) has a number of its own.
+fn Reader.eat_trailing_major(edit self) -> Bool {
+  var ahead = Reader { rest: @rest }
+  if not ahead.eat_major() { return false }
+  if ahead.peek_number() is not none or ahead.rest.starts_with("(7") { return false }
+  @rest = ahead.rest
+  true
 }
 
 // `alone` is what the sign for major means when no number follows it.

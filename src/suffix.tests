@@ -100,7 +100,7 @@ test "sevenths" {
 
 test "extensions" {
   expect_formula("1 3 5 b7 9", ["9", "7(9)", "7/9", "7add9"])
-  expect_formula("1 3 5 7 9", ["maj9", "Δ9", "Δ(9)", "9maj7"])
+  expect_formula("1 3 5 7 9", ["maj9", "Δ9", "Δ(9)", "9maj7", "9maj(7)"])
   expect_formula("1 3 5 b7 9 11", ["11"])
   expect_formula("1 3 5 b7 9 13", ["13"])
   expect_formula("1 b3 5 b7 9 11 13", ["-13"])

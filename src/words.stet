@@ -106,7 +106,7 @@ fn request(words: [Word]) -> Request {
   asked
 }
 
-// The 7th that a bare number stands for. It's major in C7M and Cmaj(7).
+// The 7th that a bare number stands for. It's major in Cmaj(7).
 fn plain_seventh(words: [Word]) -> Tone {
   if words.has(:major) { return :major_seventh }
   if words.has(:diminished) { :diminished_seventh } else { :minor_seventh }
