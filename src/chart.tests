@@ -107,6 +107,10 @@ test "any grid of bars stays a grid, with a space before each bar line" (
   expect output.count(" |") + output.count(" :|") == 16
 }
 
+test "bar lines that were lined up by tabs aren't pushed apart" {
+  expect for_trumpet("| Bb7\t| Eb7\t|\n| F#7\t| B7\t|").output == "| C7\t| F7\t|\n| G#7\t| C#7\t|"
+}
+
 test "bar lines that didn't line up keep their spacing" {
   expect for_trumpet("| Bb7 |E7|\n| E7   | A |").output == "| C7 |F#7|\n| F#7   | B |"
 }
