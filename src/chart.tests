@@ -74,11 +74,13 @@ test "bar lines that lined up still do, and go back as they were" {
   expect rewrite(trumpet, Part { from: :b_flat, style: :jazz }).output == concert
 }
 
-// The columns of a line's bar lines.
+// The columns of a line's bar lines, on a screen with a tab stop every 8 columns.
 fn strokes(text: Str) -> List<Int> {
-  var columns = List<Int>()
-  for column, c in text.char_list() {
+  var columns = List<Int>(), column = 0
+  for c in text.chars {
     if c == '|' { columns.push(column) }
+    column += 1
+    while c == '\t' and column % 8 != 0 { column += 1 }
   }
 
   columns
@@ -105,6 +107,29 @@ test "any grid of bars stays a grid, with a space before each bar line" (
   rows = output.lines().map(row => strokes(row))
   expect rows.size == 4 and rows.all(row => row.size == 5 and row == rows[0])
   expect output.count(" |") + output.count(" :|") == 16
+}
+
+test "so does a grid that's laid out with any mix of tabs and spaces" (
+  seed: u64,
+  to: Horn,
+  style: Style,
+) {
+  var rng = random.new(seed), chart = ""
+  for _ in 0..4 {
+    for _ in 0..4 {
+      // Each half of a bar is 8 columns wide.
+      for start in ["| ", ""] {
+        half = start + one_of(["", "%", "E A", "Bb7", "F#ø", "Eb7#9", "A-Δ9", "Dm7b5"], edit rng)
+        chart.add(one_of(["{half}\t", half.pad_end(8), half.pad_end(7) + "\t"], edit rng))
+      }
+    }
+
+    chart.add("|\n")
+  }
+
+  expect chart.lines().all(row => strokes(row) == [0, 16, 32, 48, 64])
+  rows = rewrite(chart, Part { to, style }).output.lines().map(row => strokes(row))
+  expect rows.size == 4 and rows.all(row => row.size == 5 and row == rows[0])
 }
 
 test "bar lines that were lined up by tabs aren't pushed apart" {
