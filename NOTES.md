@@ -67,7 +67,8 @@ Charts:
 - If a line starts with `Key:`, the next word is transposed or marked, but `notes` doesn't list it.
   Prose may follow it. `flat`, `sharp` and `concert` are marked there, since they change its meaning.
 - Bar lines that were in one column stay in one column, by padding with spaces, if the bar lines to
-  their left lined up too. Other spacing is kept, so chords above lyrics can drift a little.
+  their left lined up too. Tabs are taken to stop every 8 columns. Other spacing is kept, so chords
+  above lyrics can drift a little.
 - Marks from an earlier run are dropped, and the symbols are judged again.
 - A line ends at any of Unicode's line breaks, such as LF, CR or a form feed, and keeps its ending.
 - Byte-order marks are dropped.
