@@ -15,6 +15,17 @@ SPEC.md is a short brief, so these were decided without the band.
   So the `A` is transposed and `Train` is marked, which bends rule 7 to keep rule 2. The same goes for
   `Composer: A Smith`. A line that's just `Go` is G diminished, and gets no mark. `Title:`, `#` or
   square brackets keep such text as it is.
+- **Are section letters ever written bare?** They're taken as chords, with no mark. So for a trumpet
+  `Form: A A B A` becomes `Form: B B C# B`, and `D.S. to A` becomes `D.S. to B`. `[A]` is kept.
+- **Are chords ever written in square brackets, or before a colon?** They're taken as text, and stay
+  in the old key with no mark or warning: ChordPro's `[C7]`, `| C7 [F7] |`, or a line that starts
+  `C7: vamp`. A warning would also fire for every `[A]` and `A:`.
+- **Should a chord that's left in prose fail the run?** `Bb vamp until cue`, `Key of Bb` and
+  `Tempo: 120  Key: Bb` stay in the old key, with a warning and an exit code of 0. A typo that looks
+  like a word, such as `Gmim` alone on its line, gets no warning.
+- **Is `Cb9` a chord on C-flat?** Yes, or a chart couldn't be transposed back. In the same way `Bbb5`
+  is a power chord on B-double-flat, and `Gx4` is `G##sus4` and not a repeat. None gets a mark.
+- **Is `Cm7dim` a `Cdim7` or a `Cm7b5`?** It's read as `Cdim7`, with no mark.
 
 ## Rules that must always hold
 
@@ -58,12 +69,11 @@ Charts:
 
 - A line with no bar line is prose if most of its words are no kind of chord, and the rest could only
   be three-note chords, as "A" and "Go" could. Such a possible chord gets a warning, but no mark, and
-  doesn't change the exit code. A mistyped chord with no digit, alone on its line, passes as prose.
+  doesn't change the exit code.
 - A line of nothing but chords, numbers and signs is never prose. So `Bb-Eb-F` is marked, and so is a
   lone `A.` or `Go!`.
 - A label's colon needs a space or the line's end after it, so the `Intro` of `Intro:C7` is marked.
-  `Title:` doesn't need one. A label that looks like a chord, as `A2:` does, isn't transposed.
-- Square brackets always hold text, so ChordPro's `[C7]` isn't transposed.
+  `Title:` doesn't need one.
 - If a line starts with `Key:`, the next word is transposed or marked, but `notes` doesn't list it.
   Prose may follow it. `flat`, `sharp` and `concert` are marked there, since they change its meaning.
 - Bar lines that were in one column stay in one column, by padding with spaces, if the bar lines to

@@ -64,7 +64,8 @@ A chart is plain text, with chords between spaces or bar lines. These are kept a
 - anything in `[square brackets]`, and a one-word label that starts a line, such as `Intro:`
 - a line that starts with `#` or `Title:`, and a line of prose with no bar line
 
-Every other word is taken as a chord. NOTES.md has the finer points.
+Every other word is taken as a chord, so put section letters in square brackets. On a line that starts
+with `Key:`, the key is transposed too. NOTES.md has the finer points.
 
 ## What's proved, and what's tested
 
@@ -77,7 +78,7 @@ omits. A symbol that can be read has a bass just when a note name follows its la
 
 Only tested: which spellings stand for which words, what counts as a note name, and what's
 unreadable. The tests use a separate chord dictionary, with up to two changes to each chord, in mixed
-styles.
+styles. Unusual ways to write an altered tone have to be read as that tone, or else marked.
 
 **Spelling and transposing (1, 2, 3).** Proved, for a symbol that has been read:
 
@@ -112,8 +113,10 @@ reasons and warnings.
 **The rest of a chart (7).** Proved: each word that's taken as a chord is replaced by its rewritten
 form, and every other character but a space is kept, in order.
 
-Only tested: which words are taken as chords, the spaces, and reading the file. Charts are generated
-from known signs, labels, titles and chords, and compared with what they should become.
+Only tested: where lines end, which words are taken as chords, the spaces, and reading the file. So
+nothing proves that every chord in a chart is found, and one that's taken as text stays in the old
+key. Charts are generated from known signs, labels, titles and chords, and compared with what they
+should become.
 
 The proofs cover runs that don't crash. Arithmetic is checked as the program runs, but overflowing it
 would take a note with some 10^18 accidentals. Scripts run very long charts and lines through the
