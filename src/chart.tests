@@ -167,7 +167,7 @@ test "the key is transposed or marked, whatever follows it" {
 }
 
 test "a word that would change the key's meaning is marked" {
-  word = each("flat", "Sharp", "#", "♭", "concert")
+  word = each("flat", "flat.", "Sharp", "#", "♭", "concert", "concert-pitch")
   expect for_trumpet("Key: E {word}, nice and slow").output == "Key: F# {word}<?>, nice and slow"
 }
 

@@ -89,9 +89,13 @@ fn Line.keep_prose_after_key(edit self) {
   claim pieces.joined(@pieces) == pieces.joined(old @pieces)
 
   for at, edit piece in @pieces {
-    changes_key = key_changers.has(marks.remove(piece.text).lower_ascii())
-    if at != @key_at and not changes_key { piece.kind = :other }
+    if at != @key_at and not changes_key(piece.text) { piece.kind = :other }
   }
+}
+
+fn changes_key(word: Str) -> Bool {
+  bare = marks.remove(word).lower_ascii()
+  key_changers.has(bare) or names_in(bare).any(name => key_changers.has(name))
 }
 
 fn is_comment_or_title(text: Str) -> Bool {
