@@ -129,6 +129,28 @@ test "a chart with a mark is still printed whole, and exits with 1" with scenari
   })
 }
 
+test "a chord in square brackets or a label is marked, and notes only warns of it" with scenarios {
+  input = "[A]\n| C7 [F7] | G7 |\nC7: | F7 |\n[Bb7]Oh when the [F]saints\n"
+  reason = "is left as it was, since it could be a chord or the name of a section"
+  stderr = """
+    chords: line 2: "F7" {reason}
+    chords: line 3: "C7" {reason}
+    chords: line 4: "Bb7" {reason}
+    chords: line 4: "F" {reason}
+
+    """
+  with_tool(() => {
+    expect run_command("chart --to Bb", input: input) == CommandResult {
+      exit_code: 1,
+      stdout: "[A]\n| D7 [F7<?>] | A7 |\nC7<?>: | G7 |\n[Bb7<?>]Oh when the [F<?>]saints\n",
+      stderr,
+    }
+
+    expect run_command("notes --to Bb", input: input)
+      == CommandResult { stdout: "C7  D7  D F# A C\nG7  A7  A C# E G\nF7  G7  G B D F\n", stderr }
+  })
+}
+
 test "a chart that can't be read exits with 2" with scenarios {
   with_tool(() => {
     expect run_command("chart lost")
