@@ -238,7 +238,7 @@ test "a generated chart has each of its symbols listed, and nothing else" {
   for_many_songs(song => {
     report = list_notes(song.concert, Part {})
     expect report.output.lines().map(row => "{row.cut_text("  ").0}") == Set.of(song.played).keys()
-    expect report.has_marks == song.has_marks
+    expect report.has_marks == song.has_marked_symbol
   })
 }
 
@@ -287,6 +287,45 @@ test "whatever stands around a chord, it's never left in the wrong key without a
   }
 }
 
+// Each is the text before and after a word that stands where a section's name could.
+const places: List<(Text, Text)> = [
+  ("[", "]"),
+  ("| % [Vamp on ", "] |"),
+  ("Oh when the [", "]saints"),
+  ("Key: D [capo, play ", "] nice and slow"),
+  ("", ":"),
+  ("", ": vamp until the cue"),
+  ("  ", ": | % |"),
+]
+
+test "any chord that stands where a section's name could is kept and marked, for every horn" {
+  (before, after) = each(places)
+  var rng = random.new(1)
+  for entry in dictionary.entries {
+    for change in dictionary.changes {
+      made: List<Text> = if rng.below(2) == 0 { [change] } else { [] }
+      chord = one_of(["C", "F#", "Bb", "E♭"], edit rng) + entry.written_with(made, edit rng)
+
+      // C could be a section's name, and in a chart "C7add 9" is two words, and no symbol.
+      if chord == "C" or (chord.has(' ') and not chord.ends_with(")")) { continue }
+      for to in Horn.all {
+        report = rewrite(before + chord + after, Part { to, style: :jazz, respell: true })
+        expect (chord, report.output.contains("{chord}<?>{after}")) == (chord, true)
+        expect report.has_marks and report.messages.any(message => message.contains(chord))
+      }
+    }
+  }
+}
+
+test "whatever stands around a chord in square brackets, it's marked" {
+  chord = each("Bb", "F#m", "E♭", "AΔ", "Gsus", "D7")
+  for sign in glue {
+    for text in [chord + sign, sign + chord, sign + chord + sign, chord + sign + chord] {
+      expect (text, for_trumpet("[Vamp on {text}]").has_marks) == (text, true)
+    }
+  }
+}
+
 // Charts are generated from these, so that they often hold chords, and near misses.
 const scraps: List<Text> = [
   " ", " ", " ", " ", "\n", "|", " | ", ":", "(", ")", "[", "]", "/", ",", "%", "<?>", "<!>", " C",
@@ -312,6 +351,9 @@ fn expect_round_trip(chart: Str, from: Horn, to: Horn, style: Style) {
   expect (chart, readings(back.output)) == (chart, readings(chart))
   expect back.output.replace(" ", "") == rewrite(chart, Part {}).output.replace(" ", "")
   expect back.has_marks == there.has_marks
+
+  // Another run changes nothing, so marks don't pile up.
+  expect rewrite(there.output, Part { from: to, to, style }).output == there.output
 }
 
 test "transposing a chart and then back restores every chord" (

@@ -9,6 +9,7 @@ pub data Song {
   trumpet: Text = "",
   played: List<Text> = [],  // its symbols in order, as they were shared
   has_marks: Bool = false,
+  has_marked_symbol: Bool = false,  // whether any of `played` is marked
 }
 
 const symbols: List<(Text, Text)> = [
@@ -30,13 +31,22 @@ const symbols: List<(Text, Text)> = [
 const signs: List<Text> = [
   "%", "%%", "/", "///", ".", "-", "--", "_", "=", "*", "~", "𝄎", "𝄋", "𝄌", "𝄐", "N.C.", "n.c.",
   "N.C", "NC", "D.C.", "D.S.", "al", "Coda", "To Coda", "Fine", "FINE", "tacet", "2/2", "4/4",
-  "6/8", "12/8", "7/16", "1.", "12.", "x2", "3x", "(x4)", "[A]", "[Bb7 solo]", "[ Très  doux ]",
-  "[]",
+  "6/8", "12/8", "7/16", "1.", "12.", "x2", "3x", "(x4)", "[A]", "[ Très  doux ]", "[]",
+]
+
+// What may stand where a section's name does. These are kept with no mark.
+const names: List<Text> = [
+  "A", "G", "B2", "C1", "D3", "E4", "Do", "Go", "Intro", "SOLO", "Entrée", "H7", "Gmim", "A'",
+  "Co-writer", "Dom's",
+]
+
+// These are kept too, but marked.
+const chords_as_names: List<Text> = [
+  "Bb", "Bb2", "Am", "A5", "Co", "C7", "F-7", "B♭Δ", "D/F#", "C9b9", "G7(b9, #11)", "Bb-Eb", "Gm7.",
 ]
 
 const bars: List<Text> = ["|", "|", "|", "||", "|:", ":|", ":|:", "||:", ":||", "|]"]
 const gaps: List<Text> = [" ", " ", " ", "  ", "     ", "\t", "\u{a0}"]
-const labels: List<Text> = ["Intro:", "A:", "B2:", "SOLO:", "Entrée:"]
 const endings: List<Text> = ["\n", "\n", "\r\n", "  \n"]
 
 const comments_and_titles: List<Text> = [
@@ -44,6 +54,7 @@ const comments_and_titles: List<Text> = [
   "title:C7",
   "# Try C7  | F7 |   here",
   "  #C7",
+  "Title: Rampart [F7]",
 ]
 
 const prose: List<Text> = [
@@ -52,7 +63,6 @@ const prose: List<Text> = [
   "Tempo: 120",
   "Just a closer  walk with thee,",
   "Go to the Mardi Gras",
-  "[Verse, over Bb7]",
   "Laissez les bons temps rouler, chère!",
 ]
 
@@ -61,7 +71,8 @@ pub fn generate(edit rng: Rng) -> Song {
   for at in 0..1 + rng.below(6) {
     if at > 0 { song.keep(one_of(endings, edit rng)) }
     match rng.below(8) {
-      0 | 1 => song.keep(one_of(comments_and_titles + prose, edit rng))
+      0 => song.keep(one_of(comments_and_titles, edit rng))
+      1 => song.add_prose(edit rng)
       2 => song.add_key(edit rng)
       else => song.add_music(edit rng)
     }
@@ -78,15 +89,55 @@ fn Song.change(edit self, concert: Str, trumpet: Str) {
   @trumpet.add(trumpet)
 }
 
+fn Song.mark(edit self, word: Str) {
+  @change(word, "{word}<?>")
+  @has_marks = true
+}
+
+fn Song.add_name(edit self, edit rng: Rng) {
+  if rng.below(4) == 0 {
+    @mark(one_of(chords_as_names, edit rng))
+  } else {
+    @keep(one_of(names, edit rng))
+  }
+}
+
+fn Song.add_label(edit self, edit rng: Rng) {
+  @add_name(edit rng)
+  @keep(":" + one_of(gaps, edit rng))
+}
+
+fn Song.add_brackets(edit self, edit rng: Rng) {
+  @keep(one_of(["[", "[", "[ ", "[Verse, over "], edit rng))
+  for at in 0..1 + rng.below(2) {
+    if at > 0 { @keep(one_of(gaps + [", ", ": "], edit rng)) }
+    @add_name(edit rng)
+  }
+
+  @keep(one_of(["]", "]", " ]", "///]", " solo]"], edit rng))
+}
+
+fn Song.add_prose(edit self, edit rng: Rng) {
+  if rng.below(3) == 0 {
+    @add_brackets(edit rng)
+    @keep(one_of(gaps, edit rng))
+  }
+
+  @keep(one_of(prose, edit rng))
+}
+
 fn Song.add_key(edit self, edit rng: Rng) {
   @keep(one_of(["Key: ", "KEY:  "], edit rng))
   @change("Ab", "Bb")
   @keep(one_of(["", " major", " Minor"], edit rng))
-  if rng.below(2) == 0 { @keep(one_of(gaps, edit rng) + one_of(prose, edit rng)) }
+  if rng.below(2) == 0 {
+    @keep(one_of(gaps, edit rng))
+    @add_prose(edit rng)
+  }
 }
 
 fn Song.add_music(edit self, edit rng: Rng) {
-  if rng.below(4) == 0 { @keep(one_of(labels, edit rng) + one_of(gaps, edit rng)) }
+  if rng.below(4) == 0 { @add_label(edit rng) }
   bar_count = rng.below(5)
   for _ in 0..bar_count {
     @keep(one_of(bars, edit rng))
@@ -101,7 +152,11 @@ fn Song.add_music(edit self, edit rng: Rng) {
 fn Song.add_beats(edit self, edit rng: Rng) {
   for at in 0..1 + rng.below(3) {
     if at > 0 { @keep(one_of(gaps, edit rng)) }
-    if rng.below(3) == 0 { @keep(one_of(signs, edit rng)) } else { @add_symbol(edit rng) }
+    match rng.below(9) {
+      0..=2 => @keep(one_of(signs, edit rng))
+      3 => @add_brackets(edit rng)
+      else => @add_symbol(edit rng)
+    }
   }
 }
 
@@ -112,5 +167,8 @@ fn Song.add_symbol(edit self, edit rng: Rng) {
   @change(concert, trumpet)
   @keep(if is_optional { ")" } else { one_of(["", "", "", "", ",", "///"], edit rng) })
   @played.push(concert)
-  if trumpet.ends_with(">") { @has_marks = true }
+  if trumpet.ends_with(">") {
+    @has_marks = true
+    @has_marked_symbol = true
+  }
 }
