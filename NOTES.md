@@ -17,9 +17,6 @@ SPEC.md is a short brief, so these were decided without the band.
   square brackets keep such text as it is.
 - **Are section letters ever written bare?** They're taken as chords, with no mark. So for a trumpet
   `Form: A A B A` becomes `Form: B B C# B`, and `D.S. to A` becomes `D.S. to B`. `[A]` is kept.
-- **Are chords ever written in square brackets, or before a colon?** They're taken as text, and stay
-  in the old key with no mark or warning: ChordPro's `[C7]`, `| C7 [F7] |`, or a line that starts
-  `C7: vamp`. A warning would also fire for every `[A]` and `A:`.
 - **Should a chord that's left in prose fail the run?** `Bb vamp until cue`, `Key of Bb` and
   `Tempo: 120  Key: Bb` stay in the old key, with a warning and an exit code of 0. A typo that looks
   like a word, such as `Gmim` alone on its line, gets no warning.
@@ -37,6 +34,9 @@ SPEC.md is a short brief, so these were decided without the band.
 5. A slash means a bass note only when a note name follows it.
 6. A symbol that contradicts itself, or can't be read, is marked and never guessed at.
 7. The rest of my chart, such as its bars, repeats and titles, stays as I wrote it.
+8. A chord in square brackets or in a label never stays in the old key without a mark, unless it
+   could be a section name, or is `Do` or `Go`.
+9. Running a chart through again doesn't pile up marks.
 
 ## Other rules
 
@@ -79,6 +79,9 @@ Charts:
 - Bar lines that were in one column stay in one column, by padding with spaces, if the bar lines to
   their left lined up too. Tabs are taken to stop every 8 columns. Other spacing is kept, so chords
   above lyrics can drift a little.
-- Marks from an earlier run are dropped, and the symbols are judged again.
+- Where a section's name could stand, a word that holds a chord among signs is marked as a whole, as
+  in `[Bb-Eb<?>]` and `[on Gm7.<?>]`. `Co-writer` isn't. In `[F G]saints`, both letters are marked.
+- Marks from an earlier run are dropped, and the symbols are judged again. Prose keeps its marks,
+  and so does a section's name that has more than letters and digits, such as `A'<?>`.
 - A line ends at any of Unicode's line breaks, such as LF, CR or a form feed, and keeps its ending.
 - Byte-order marks are dropped.

@@ -61,11 +61,19 @@ that can't be read as UTF-8, and 3 if the output couldn't be written.
 A chart is plain text, with chords between spaces or bar lines. These are kept as they are:
 
 - bar lines, repeats and signs such as `%`, `/`, `N.C.`, `4/4`, `1.`, `x2` and `D.S. al Coda`
-- anything in `[square brackets]`, and a one-word label that starts a line, such as `Intro:`
 - a line that starts with `#` or `Title:`, and a line of prose with no bar line
 
 Every other word is taken as a chord, so put section letters in square brackets. On a line that starts
 with `Key:`, the key is transposed too. NOTES.md has the finer points.
+
+**Sections.** Nothing is transposed or restyled in `[square brackets]`, or in a one-word label that
+starts a line, such as `Intro:`. In those places:
+
+- A letter from `A` to `G`, alone or with a digit from 1 to 4, is a section name, and gets no mark.
+  It's marked only if a letter comes straight after its closing bracket, as in `[F<?>]saints`.
+- Any other chord symbol is left as written and marked, as in `[F7<?>]` and `C7<?>:`. `notes` doesn't
+  list it, and only warns.
+- `Do`, `Go` and words that aren't chords get no mark.
 
 ## What's proved, and what's tested
 

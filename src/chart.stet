@@ -2,10 +2,11 @@
 import ./grid { Cell, Row }
 import ./line { Line }
 import ./listing
-import ./marks
+import ./marks { Marked }
 import ./part { Part }
 import ./pieces { Piece }
 import ./report { Report }
+import ./sections
 
 // Lists each symbol once, in the order in which they first appear.
 pub fn list_notes(chart: Str, part: Part) -> Report {
@@ -14,6 +15,7 @@ pub fn list_notes(chart: Str, part: Part) -> Report {
     found = read_line(text, index + 1, edit warnings)
     for at, piece in found.pieces {
       if piece.kind == :word and at != found.key_at { symbols.add(marks.remove(piece.text)) }
+      if piece.kind == :name { tell(piece, sections.write(piece), index + 1, edit warnings) }
     }
   }
 
@@ -44,13 +46,20 @@ spec fn ink_for(found: [Piece], part: Part) -> [u8] {
 }
 
 spec fn text_for(piece: Piece, part: Part) -> [u8] {
+  if piece.kind == :name { return sections.write(piece).text.bytes }
   if piece.kind != :word { return piece.text.bytes }
   written = marks.remove(piece.text)
   marks.write(written, part.arrange(written, piece.is_minor_key), part.style).text.bytes
 }
 
-spec fn any_needs_mark(found: [Piece]) -> Bool {
-  found.any(piece => piece.kind == :word and marks.is_needed(marks.remove(piece.text)))
+spec fn any_needs_mark(found: [Piece]) -> Bool { found.any(piece => needs_mark(piece)) }
+
+spec fn needs_mark(piece: Piece) -> Bool {
+  match piece.kind {
+    :word => marks.is_needed(marks.remove(piece.text))
+    :name => sections.write(piece).problem is not none
+    :bar | :other => false
+  }
 }
 
 fn rewrite_line(text: Str, part: Part, line_number: Int, edit report: Report) -> Row {
@@ -66,7 +75,11 @@ fn rewrite_line(text: Str, part: Part, line_number: Int, edit report: Report) ->
     invariant report.has_marks == (old report.has_marks or any_needs_mark(found[..at]))
 
     match piece.kind {
-      :word => cell.add(piece.text, rewrite_word(piece, part, line_number, edit report))
+      :word | :name => {
+        marked = if piece.kind == :word { arrange(piece, part) } else { sections.write(piece) }
+        tell(piece, marked, line_number, edit report)
+        cell.add(piece.text, marked.text)
+      }
       :other => cell.add(piece.text, piece.text)
       :bar => {
         cell.bar = piece.text
@@ -87,13 +100,14 @@ fn read_line(text: Str, line_number: Int, edit report: Report) -> Line {
   found
 }
 
-fn rewrite_word(word: Piece, part: Part, line_number: Int, edit report: Report) -> Text {
+fn arrange(word: Piece, part: Part) -> Marked {
   written = marks.remove(word.text)
-  marked = marks.write(written, part.arrange(written, word.is_minor_key), part.style)
-  if marked.problem is some(problem) {
-    report.messages.push("line {line_number}: \"{written}\" is {problem}")
-    report.has_marks = true
-  }
+  marks.write(written, part.arrange(written, word.is_minor_key), part.style)
+}
 
-  marked.text
+// Reports the word's problem, if it has one.
+fn tell(word: Piece, marked: Marked, line_number: Int, edit report: Report) {
+  problem = marked.problem else return
+  report.messages.push("line {line_number}: \"{marks.remove(word.text)}\" is {problem}")
+  report.has_marks = true
 }

@@ -29,6 +29,17 @@ test "a mark goes away once its symbol is mended" {
   expect for_trumpet("C7b5<!> Bb7<?>") == Report { output: "D7b5 C7" }
 }
 
+test "a section's letter is marked only if its brackets run into a word" {
+  expect for_trumpet("[A] [B2][C] [D]'round [Go]tell").output == "[A] [B2][C] [D]'round [Go]tell"
+  expect for_trumpet("[A1]Oh [F G]été [N.C.]when").output == "[A1<?>]Oh [F<?> G<?>]été [N.C.]when"
+}
+
+test "an earlier run's marks are judged again where a section's name could stand" {
+  expect for_trumpet("C9b9<!>: [A<?>] [Intro<?>] [F7<?>]").output == "C9b9<?>: [A] [Intro] [F7<?>]"
+  expect for_trumpet("[<?>] [A/<?>]men") == Report { output: "[<?>] [A/<?>]men" }
+  expect for_trumpet("Title<?>: C7") == Report { output: "Title<?>: C7" }
+}
+
 test "a possible chord in prose gets a warning and no mark" {
   expect for_trumpet("A Closer Walk") == Report {
     output: "A Closer Walk",

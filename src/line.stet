@@ -46,13 +46,12 @@ fn is_line_break(c: Char) -> Bool {
 pub fn read(text: Str) -> Line {
   claim pieces.joined(result.pieces) == text.bytes
 
-  as_text = Line { pieces: [Piece { kind: :other, text }] }
-  if is_comment_or_title(text) { return as_text }
+  if is_comment_or_title(text) { return Line { pieces: [Piece { kind: :other, text }] } }
 
   var line = Line { pieces: pieces.split(text) }
   if find_label(line.pieces) is some(at) {
-    line.pieces[at].kind = :other
-    if line.pieces[at].text.equals_no_case_ascii("key") { line.find_key() }
+    line.pieces[at].kind = :name
+    if is_keyword(line.pieces[at].text, "key") { line.find_key() }
   }
 
   // The key is transposed whatever follows it, so it has no say in whether the rest is prose.
@@ -61,8 +60,7 @@ pub fn read(text: Str) -> Line {
   if rest.any(piece => piece.kind == :bar) or not is_prose(words) { return line }
 
   passed_over = words.first_where(word => holds_chord(word))
-  if line.key_at is none { return Line { ..as_text, passed_over } }
-  line.keep_prose_after_key()
+  line.keep_prose()
   Line { ..line, passed_over }
 }
 
@@ -74,7 +72,7 @@ fn Line.find_key(edit self) {
     if piece.text.lower_ascii() is "major" | "minor" { piece.kind = :other }
   }
 
-  at = @pieces.find_where(piece => piece.kind != :other) else return
+  at = @pieces.find_where(piece => piece.kind is :word | :bar) else return
   if @pieces[at].kind != :word { return }
   @key_at = at
   mode = @pieces[at + 1..].first_where(piece => not piece.text.is_blank())
@@ -85,11 +83,12 @@ fn Line.find_key(edit self) {
 // "Key: E flat" and "Key: Bb concert" would be false once transposed, so those words get marked.
 const key_changers: List<Text> = ["flat", "sharp", "♭", "#", "♯", "concert"]
 
-fn Line.keep_prose_after_key(edit self) {
+fn Line.keep_prose(edit self) {
   claim pieces.joined(@pieces) == pieces.joined(old @pieces)
 
   for at, edit piece in @pieces {
-    if at != @key_at and not changes_key(piece.text) { piece.kind = :other }
+    is_about_key = @key_at is not none and (at == @key_at or changes_key(piece.text))
+    if piece.kind == :word and not is_about_key { piece.kind = :other }
   }
 }
 
@@ -100,8 +99,11 @@ fn changes_key(word: Str) -> Bool {
 
 fn is_comment_or_title(text: Str) -> Bool {
   trimmed = unicode.trim(text)
-  trimmed.starts_with("#") or trimmed.lower_ascii().starts_with("title:")
+  trimmed.starts_with("#") or (trimmed.cut(':') is (label, some(_)) and is_keyword(label, "title"))
 }
+
+// Capitals don't matter, and nor does a mark from an earlier run.
+fn is_keyword(word: Str, keyword: Str) -> Bool { marks.remove(word).equals_no_case_ascii(keyword) }
 
 // A label is a line's first word, if a colon follows it, as in "Intro: C7".
 fn find_label(all: [Piece]) -> Int? {
@@ -143,7 +145,7 @@ fn likeness(word: Str) -> Likeness {
   if found.all(name => is_chord_in_any_case(name)) { :garbled } else { :english }
 }
 
-fn is_chord_in_any_case(word: Str) -> Bool {
+pub fn is_chord_in_any_case(word: Str) -> Bool {
   first = word.first_chars(1)
   symbol.parse(first.upper_ascii() + word[first.size..]) is not none
 }
@@ -153,7 +155,7 @@ fn holds_chord(word: Str) -> Bool {
 }
 
 // The parts of a word that have letters, such as the Bb7 and the F#m of "*Bb7-F#m*".
-fn names_in(word: Str) -> List<Str> {
+pub fn names_in(word: Str) -> List<Str> {
   unicode
     .split_where(word, c => not (unicode.is_letter(c) or c.is_digit() or c is '#' | '♯' | '♭'))
     .filter(name => name.chars.any(c => unicode.is_letter(c)))

@@ -34,6 +34,14 @@ pub fn write(written: Str, reading: Symbol?, style: Style) -> Marked {
   }
 }
 
+// For a word that's kept as it was, though it may be a chord.
+pub fn write_doubtful(written: Str) -> Marked {
+  Marked {
+    text: "{written}{unreadable_mark}",
+    problem: "left as it was, since it could be a chord or the name of a section",
+  }
+}
+
 // A mark from an earlier run is dropped, so that the symbol is judged afresh.
 pub fn remove(word: Str) -> Str {
   word.strip_suffix(contradictory_mark) else word.strip_suffix(unreadable_mark) else word

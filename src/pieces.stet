@@ -1,17 +1,22 @@
 // Splits a line of a chart into bar lines, words that should be chords, and everything else.
 import scan { Scanner }
+import unicode
 
-pub type Kind = bar | word | other
+pub type Kind =
+  | bar
+  | word
+  | name  // a word that stands where a section's name could, and so is never transposed
+  | other
 
 pub data Piece {
   kind: Kind,
   text: Str,
-  is_minor_key: Bool = false,  // whether it's the B of "Key: B minor"
+  is_minor_key: Bool = false,      // whether it's the B of "Key: B minor"
+  is_before_letter: Bool = false,  // whether it's in brackets that run into a word, as in [F]saints
 }
 
 const bar_signs = ascii_set("|:")
 const punctuation = ascii_set("()[],")
-const brackets_and_bars = ascii_set("[]|")
 const group_enders = ascii_set("()[]|:")
 const after_word = ascii_set("/,")  // C7/// has three beat marks, and isn't a slash chord.
 const beat_marks = "%/.-_=*~𝄎𝄋𝄌𝄐"
@@ -32,7 +37,29 @@ pub fn split(line: Str) -> List<Piece> {
     rest = rest[piece.text.size..]
   }
 
+  find_bracketed(edit pieces)
   pieces
+}
+
+// The words in square brackets are names. Those of "[| C |]" belong to its bar lines.
+fn find_bracketed(edit all: List<Piece>) {
+  claim joined(all) == joined(old all)
+
+  for end in 0..all.size {
+    if all[end].text != "]" { continue }
+    start = all[..end].find_last_where(piece => piece.kind == :bar or piece.text is "[" | "]")
+      else continue
+
+    if all[start].text != "[" { continue }
+    is_before_letter = all.get(end + 1) is some(next)
+      and next.text.first_chars(1).chars.any(c => unicode.is_letter(c))
+
+    for edit piece in all[start..end] {
+      if piece.kind == :word {
+        piece = Piece { kind: :name, text: piece.text, is_before_letter }
+      }
+    }
+  }
 }
 
 fn first_piece(text: Str) -> Piece {
@@ -45,10 +72,6 @@ fn first_piece(text: Str) -> Piece {
   bar = scanner.eat_while(bar_signs)
   if not bar.is_empty() {
     return Piece { kind: if bar.has('|') { :bar } else { :other }, text: bar }
-  }
-
-  if scanner.eat("[") and eat_through(edit scanner, "]", brackets_and_bars) {
-    return Piece { kind: :other, text: scanner.text_since(0) }
   }
 
   if punctuation.has(text[0]) { return Piece { kind: :other, text: text[..1] } }
@@ -69,7 +92,7 @@ fn first_word(text: Str) -> Str {
 
     if c.is_space() {
       // A word that was marked for an unclosed bracket mustn't swallow its neighbors next time.
-      if depth == 0 or has_mark or not eat_through(edit scanner, ")", group_enders) { break }
+      if depth == 0 or has_mark or not eat_through_bracket(edit scanner) { break }
       depth -= 1
       continue
     }
@@ -89,11 +112,11 @@ fn first_word(text: Str) -> Str {
   scanner.text_since(0)
 }
 
-// Moves past the next of the `stops` if it's `closer`, and otherwise stays where it is.
-fn eat_through(edit scanner: Scanner, closer: Str, stops: AsciiSet) -> Bool {
+// Moves past the next of the `group_enders` if it's a ), and otherwise stays where it is.
+fn eat_through_bracket(edit scanner: Scanner) -> Bool {
   var ahead = copy scanner
-  _ = ahead.eat_until_one_of(stops)
-  if not ahead.eat(closer) { return false }
+  _ = ahead.eat_until_one_of(group_enders)
+  if not ahead.eat(")") { return false }
   scanner = ahead
   true
 }

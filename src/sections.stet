@@ -1,0 +1,42 @@
+// What becomes of a word that stands where a section's name could. It's never transposed, so it's
+// marked if it may be meant as a chord.
+import unicode
+import ./line
+import ./marks { Marked }
+import ./pieces { Piece }
+import ./symbol
+
+pub fn write(name: Piece) -> Marked {
+  written = marks.remove(name.text)
+  if holds_chord(written) or (name.is_before_letter and is_section_letter(written)) {
+    return marks.write_doubtful(written)
+  }
+
+  // An earlier run's mark may be all that ends a word such as "A(", so only a plain word loses it.
+  is_plain = not written.is_empty() and written.chars.all(c => unicode.is_letter(c) or c.is_digit())
+  Marked { text: if is_plain { written } else { name.text }, problem: none }
+}
+
+fn is_section_letter(word: Str) -> Bool { word.bytes is ['A'..='G'] | ['A'..='G', '1'..='4'] }
+
+fn is_chord(word: Str) -> Bool {
+  not is_section_letter(word) and word is not "Do" | "Go" and symbol.parse(word) is not none
+}
+
+// "Gm7." and "Bb-Eb" aren't symbols, but they hold chords. "Co-writer" and "Dom's" don't.
+fn holds_chord(word: Str) -> Bool {
+  is_chord(word.trim_end_chars(full_stops))
+    or unicode.split_where(word, c => is_separator(c)).any(part => {
+      names = line.names_in(part)
+      is_chord(part)
+        or (names.any(name => is_chord(name))
+          and names.all(name => line.is_chord_in_any_case(name)))
+    })
+}
+
+const full_stops = ascii_set(".;!?")
+
+// No English word has one of these inside it, and nor does a symbol without brackets.
+fn is_separator(c: Char) -> Bool {
+  not (unicode.is_letter(c) or c.is_digit() or "#♯♭𝄪𝄫+-−–°^∆△/'’".contains("{c}"))
+}
