@@ -151,6 +151,29 @@ test "a chord in square brackets or a label is marked, and notes only warns of i
   })
 }
 
+test "section names in a form or after a jump aren't transposed" with scenarios {
+  head = "Composer: A Smith\nArranger: B Jones\nForm: Intro A A2 B A Tag\n[Go to B]\n"
+  input = "{head}A: | F | C7 | D.S. to A\n\n| G7 | D.C. to Intro\n"
+  with_tool(() => {
+    expect run_command("chart --to Bb", input: input)
+      == CommandResult { stdout: "{head}A: | G | D7 | D.S. to A\n\n| A7 | D.C. to Intro\n" }
+
+    listed = run_command("notes --to Bb", input: "Key of F\nForm: A B\n| C7 [F7] | D.S. to A\n")
+    expect listed.stdout == "C7  D7  D F# A C\n" and listed.exit_code == 0
+    expect listed.stderr.contains("F7")
+  })
+}
+
+test "a chord in a form or after a jump keeps its one mark on the way back" with scenarios {
+  head = "Form: Bb<?> blues\n[Vamp on Gm7<?>]\n"
+  input = "{head}Form: | Am7 | D7 | D.S. to Eb<?>\n"
+  with_tool(() => {
+    back = run_command("chart --from Bb --to C --style jazz", input: input)
+    expect back.stdout == "{head}Form: | G-7 | C7 | D.S. to Eb<?>\n" and back.exit_code == 1
+    expect back.stderr.contains("Gm7")
+  })
+}
+
 test "a chart that can't be read exits with 2" with scenarios {
   with_tool(() => {
     expect run_command("chart lost")
