@@ -307,7 +307,24 @@ const places: List<(Text, Text)> = [
   ("", ":"),
   ("", ": vamp until the cue"),
   ("  ", ": | % |"),
+  ("D.S. to ", ""),
+  ("| % D.C. to ", " :|"),
+  ("Play it twice and then D.S. to ", ", nice and slow"),
+  ("Form: ", ""),
+  ("Form: Intro A ", " B Tag"),
 ]
+
+test "every section's name is the same in every horn's part" {
+  (before, after) = each(places.filter(((_, end)) => end != "]saints"))
+  part = Part { from: each(Horn.all), to: each(Horn.all), style: :jazz, respell: true }
+  start = before.replace("Key: D", rewrite("Key: D", part).output)
+  for letter in "ABCDEFG".chars {
+    for digit in ["", "1", "2", "3", "4"] {
+      name = "{letter}{digit}"
+      expect rewrite(before + name + after, part) == Report { output: start + name + after }
+    }
+  }
+}
 
 test "any chord that stands where a section's name could is kept and marked, for every horn" {
   (before, after) = each(places)
@@ -342,6 +359,7 @@ const scraps: List<Text> = [
   " ", " ", " ", " ", "\n", "|", " | ", ":", "(", ")", "[", "]", "/", ",", "%", "<?>", "<!>", " C",
   " F#", " Bb", " E", "A", "G", "#", "b", "x", "m", "-", "+", "maj", "Δ", "o", "sus", "add", "no",
   "3", "5", "6", "7", "9", "13", "b5", "#5", "b9", "/E", "6/9", "(b9, #11)", " walk", "Key: ",
+  " D.S. to ", "Form: ",
 ]
 
 fn chart_from(choices: [u8]) -> Text {

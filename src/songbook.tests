@@ -55,6 +55,8 @@ const comments_and_titles: List<Text> = [
   "# Try C7  | F7 |   here",
   "  #C7",
   "Title: Rampart [F7]",
+  "Composer: A Smith",
+  " ARRANGER:Bb Jones | [C7]",
 ]
 
 const prose: List<Text> = [
@@ -70,10 +72,11 @@ pub fn generate(edit rng: Rng) -> Song {
   var song = Song {}
   for at in 0..1 + rng.below(6) {
     if at > 0 { song.keep(one_of(endings, edit rng)) }
-    match rng.below(8) {
+    match rng.below(9) {
       0 => song.keep(one_of(comments_and_titles, edit rng))
       1 => song.add_prose(edit rng)
       2 => song.add_key(edit rng)
+      3 => song.add_form(edit rng)
       else => song.add_music(edit rng)
     }
   }
@@ -117,6 +120,28 @@ fn Song.add_brackets(edit self, edit rng: Rng) {
   @keep(one_of(["]", "]", " ]", "///]", " solo]"], edit rng))
 }
 
+fn Song.add_jump(edit self, edit rng: Rng) {
+  is_optional = rng.below(4) == 0
+  if is_optional { @keep("(") }
+  @keep(one_of(["D.S.", "D.C.", "d.s."], edit rng) + one_of(gaps, edit rng))
+  @keep(one_of(["to", "To"], edit rng) + one_of(gaps, edit rng))
+  match rng.below(6) {
+    0 => @keep("Coda")
+    1 => @add_brackets(edit rng)
+    else => @add_name(edit rng)
+  }
+
+  if is_optional { @keep(")") }
+}
+
+fn Song.add_form(edit self, edit rng: Rng) {
+  @keep(one_of(["Form:", "  FORM:"], edit rng))
+  for _ in 0..rng.below(5) {
+    @keep(one_of(gaps + [" - ", " / ", " x2 "], edit rng))
+    @add_name(edit rng)
+  }
+}
+
 fn Song.add_prose(edit self, edit rng: Rng) {
   if rng.below(3) == 0 {
     @add_brackets(edit rng)
@@ -137,8 +162,13 @@ fn Song.add_key(edit self, edit rng: Rng) {
 }
 
 fn Song.add_music(edit self, edit rng: Rng) {
-  if rng.below(4) == 0 { @add_label(edit rng) }
   bar_count = rng.below(5)
+  match rng.below(8) {
+    0 | 1 => @add_label(edit rng)
+    2 if bar_count > 0 => @keep("Form: ")
+    else => {}
+  }
+
   for _ in 0..bar_count {
     @keep(one_of(bars, edit rng))
     if rng.below(4) > 0 { @keep(one_of(gaps, edit rng)) }
@@ -152,9 +182,10 @@ fn Song.add_music(edit self, edit rng: Rng) {
 fn Song.add_beats(edit self, edit rng: Rng) {
   for at in 0..1 + rng.below(3) {
     if at > 0 { @keep(one_of(gaps, edit rng)) }
-    match rng.below(9) {
+    match rng.below(10) {
       0..=2 => @keep(one_of(signs, edit rng))
       3 => @add_brackets(edit rng)
+      4 => @add_jump(edit rng)
       else => @add_symbol(edit rng)
     }
   }
