@@ -12,11 +12,10 @@ SPEC.md is a short brief, so these were decided without the band.
 - **Is a contradictory symbol transposed?** Its root and bass are, so that no horn is left in the
   wrong key. The rest stays as it was written.
 - **Is "A Train", alone on a line, text or music?** Music, since half of its words could be chords.
-  So the `A` is transposed and `Train` is marked, which bends rule 7 to keep rule 2. The same goes for
-  `Composer: A Smith`. A line that's just `Go` is G diminished, and gets no mark. `Title:`, `#` or
-  square brackets keep such text as it is.
-- **Are section letters ever written bare?** They're taken as chords, with no mark. So for a trumpet
-  `Form: A A B A` becomes `Form: B B C# B`, and `D.S. to A` becomes `D.S. to B`. `[A]` is kept.
+  So the `A` is transposed and `Train` is marked, which bends rule 7 to keep rule 2. A line that's just
+  `Go` is G diminished, and gets no mark. `Title:`, `#` or square brackets keep such text as it is.
+- **Is `D.S. to letter A` ever written?** Only the word straight after `to` names a section, so the
+  `A` is taken as a chord, and is transposed with no mark. `D.S. to letter [A]` is kept.
 - **Should a chord that's left in prose fail the run?** `Bb vamp until cue`, `Key of Bb` and
   `Tempo: 120  Key: Bb` stay in the old key, with a warning and an exit code of 0. A typo that looks
   like a word, such as `Gmim` alone on its line, gets no warning.
@@ -37,6 +36,7 @@ SPEC.md is a short brief, so these were decided without the band.
 8. A chord in square brackets or in a label never stays in the old key without a mark, unless it
    could be a section name, or is `Do` or `Go`.
 9. Running a chart through again doesn't pile up marks.
+10. Section names are the same in every horn's part.
 
 ## Other rules
 
@@ -73,7 +73,9 @@ Charts:
 - A line of nothing but chords, numbers and signs is never prose. So `Bb-Eb-F` is marked, and so is a
   lone `A.` or `Go!`.
 - A label's colon needs a space or the line's end after it, so the `Intro` of `Intro:C7` is marked.
-  `Title:` doesn't need one.
+  `Title:`, `Composer:` and `Arranger:` don't need one.
+- Capitals don't matter in `Form:`, `D.S. to` or the like. The word after `D.S. to` may be in round
+  brackets. If it has an unclosed one, it's marked as unreadable, to keep rule 3.
 - If a line starts with `Key:`, the next word is transposed or marked, but `notes` doesn't list it.
   Prose may follow it. `flat`, `sharp` and `concert` are marked there, since they change its meaning.
 - Bar lines that were in one column stay in one column, by padding with spaces, if the bar lines to

@@ -61,13 +61,15 @@ that can't be read as UTF-8, and 3 if the output couldn't be written.
 A chart is plain text, with chords between spaces or bar lines. These are kept as they are:
 
 - bar lines, repeats and signs such as `%`, `/`, `N.C.`, `4/4`, `1.`, `x2` and `D.S. al Coda`
-- a line that starts with `#` or `Title:`, and a line of prose with no bar line
+- a line that starts with `#`, `Title:`, `Composer:` or `Arranger:`
+- a line of prose with no bar line
 
-Every other word is taken as a chord, so put section letters in square brackets. On a line that starts
-with `Key:`, the key is transposed too. NOTES.md has the finer points.
+Every other word is taken as a chord, unless it stands where a section's name does. On a line that
+starts with `Key:`, the key is transposed too. NOTES.md has the finer points.
 
-**Sections.** Nothing is transposed or restyled in `[square brackets]`, or in a one-word label that
-starts a line, such as `Intro:`. In those places:
+**Sections.** Four places hold section names: `[square brackets]`, a one-word label that starts a line,
+such as `Intro:`, the word after `D.S. to` or `D.C. to`, and a line labeled `Form:` that has no bar
+line. Nothing in them is transposed or restyled.
 
 - A letter from `A` to `G`, alone or with a digit from 1 to 4, is a section name, and gets no mark.
   It's marked only if a letter comes straight after its closing bracket, as in `[F<?>]saints`.

@@ -40,6 +40,22 @@ test "an earlier run's marks are judged again where a section's name could stand
   expect for_trumpet("Title<?>: C7") == Report { output: "Title<?>: C7" }
 }
 
+test "only the word after a jump names a section" {
+  expect for_trumpet("| D.S. to (A) A | D.C. to Coda A | D.S. to | A | to A |").output
+    == "| D.S. to (A) B | D.C. to Coda B | D.S. to | B | to B |"
+}
+
+test "a jump that's written as prose stays prose" {
+  expect for_trumpet("D.S. to the A section") == Report {
+    output: "D.S. to the A section",
+    messages: ["line 1: taken as text, though \"A\" could be a chord"],
+  }
+}
+
+test "a jump's word with an unclosed bracket is marked, so that it can't swallow a chord" {
+  expect for_trumpet("| D.S. to A( C7(b9) ) |").output == "| D.S. to A(<?> D7b9 ) |"
+}
+
 test "a possible chord in prose gets a warning and no mark" {
   expect for_trumpet("A Closer Walk") == Report {
     output: "A Closer Walk",

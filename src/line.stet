@@ -46,22 +46,71 @@ fn is_line_break(c: Char) -> Bool {
 pub fn read(text: Str) -> Line {
   claim pieces.joined(result.pieces) == text.bytes
 
-  if is_comment_or_title(text) { return Line { pieces: [Piece { kind: :other, text }] } }
+  if is_kept_whole(text) { return Line { pieces: [Piece { kind: :other, text }] } }
 
   var line = Line { pieces: pieces.split(text) }
+  jumps = line.keep_jump_targets()
   if find_label(line.pieces) is some(at) {
     line.pieces[at].kind = :name
     if is_keyword(line.pieces[at].text, "key") { line.find_key() }
+    if is_keyword(line.pieces[at].text, "form") and not has_bar(line.pieces) { line.keep_form() }
   }
 
   // The key is transposed whatever follows it, so it has no say in whether the rest is prose.
   rest = line.pieces[if line.key_at is some(key_at) { key_at + 1 } else { 0 }..]
   words = rest.filter(piece => piece.kind == :word).map(piece => marks.remove(piece.text))
-  if rest.any(piece => piece.kind == :bar) or not is_prose(words) { return line }
+
+  // A jump's target is no chord, but the "the" of "D.S. to the A section" still counts as prose.
+  english = jumps.filter(word => likeness(word) == :english)
+  if has_bar(rest) or not is_prose(words + english) { return line }
 
   passed_over = words.first_where(word => holds_chord(word))
   line.keep_prose()
   Line { ..line, passed_over }
+}
+
+fn has_bar(all: [Piece]) -> Bool { all.any(piece => piece.kind == :bar) }
+
+// Takes the word after each "D.S. to" or "D.C. to" as a section's name, and returns those words.
+fn Line.keep_jump_targets(edit self) -> List<Text> {
+  claim pieces.joined(@pieces) == pieces.joined(old @pieces)
+
+  var targets = List<Text>()
+  for at in 0..@pieces.size {
+    target = find_jump_target(@pieces, at) else continue
+    @pieces[target].kind = :name
+    targets.push(marks.remove(@pieces[target].text))
+  }
+
+  targets
+}
+
+// The word that a jump leads to, if one starts at this piece.
+fn find_jump_target(all: [Piece], at: Int) -> Int? {
+  if not (is_keyword(all[at].text, "d.s.") or is_keyword(all[at].text, "d.c.")) { return none }
+  to = try find_next(all, at)
+  target = try find_next(all, to)
+  if not is_keyword(all[to].text, "to") or all[target].kind != :word { return none }
+
+  // A word with an unclosed bracket needs its mark, or it could swallow a chord on the next run.
+  if all[target].text.count("(") > all[target].text.count(")") { none } else { target }
+}
+
+// The piece after this one, past any blanks and opening round brackets.
+fn find_next(all: [Piece], at: Int) -> Int? {
+  skipped = try all[at + 1..].find_where(piece => {
+    piece.text != "(" and not unicode.trim(piece.text).is_empty()
+  })
+
+  at + 1 + skipped
+}
+
+fn Line.keep_form(edit self) {
+  claim pieces.joined(@pieces) == pieces.joined(old @pieces)
+
+  for edit piece in @pieces {
+    if piece.kind == :word { piece.kind = :name }
+  }
 }
 
 // The key is the first word after its label, unless a bar line comes first.
@@ -97,9 +146,12 @@ fn changes_key(word: Str) -> Bool {
   key_changers.has(bare) or names_in(bare).any(name => key_changers.has(name))
 }
 
-fn is_comment_or_title(text: Str) -> Bool {
+const headings: List<Text> = ["title", "composer", "arranger"]
+
+fn is_kept_whole(text: Str) -> Bool {
   trimmed = unicode.trim(text)
-  trimmed.starts_with("#") or (trimmed.cut(':') is (label, some(_)) and is_keyword(label, "title"))
+  trimmed.starts_with("#")
+    or (trimmed.cut(':') is (label, some(_)) and headings.any(known => is_keyword(label, known)))
 }
 
 // Capitals don't matter, and nor does a mark from an earlier run.
