@@ -174,6 +174,15 @@ test "a chord in a form or after a jump keeps its one mark on the way back" with
   })
 }
 
+test "the key is transposed wherever a line names it" with scenarios {
+  kept = "Key of my heart\nTitle: Second Line  Key: F\n"
+  input = "Key of Bb\nTempo: 120  Key: G minor\nKey:Eb\nForm: A B  KEY: F\n{kept}"
+  stdout = "Key of G\nTempo: 120  Key: E minor\nKey:C\nForm: A B  KEY: D\n{kept}"
+  with_tool(() => {
+    expect run_command("chart --to Eb", input: input) == CommandResult { stdout }
+  })
+}
+
 test "a chart that can't be read exits with 2" with scenarios {
   with_tool(() => {
     expect run_command("chart lost")
