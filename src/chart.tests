@@ -214,6 +214,20 @@ test "every key has the same root as its own chord, for every horn, respelled or
   }
 }
 
+test "however the key is named, it and what follows it are treated alike" {
+  start = each("key:", "Key of ", "Tempo: 120  Key: ", "Form: A B KEY:", "Slow drag (Key: ")
+  part = Part { to: each(Horn.all), respell: each(false, true) }
+  for key in ["A", "Bb", "F#m", "B", "C9b9"] {
+    for end in ["", " minor", " flat", ", nice and slow", " C7 vamp", " Go easy on it", " [F7]"] {
+      usual = "Key: {key}{end}"
+      expected = rewrite(usual, part)
+      expect rewrite(start + key + end, part)
+        == Report { ..expected, output: start + expected.output.trim_prefix("Key: ") }
+      expect list_notes(start + key + end, part) == list_notes(usual, part)
+    }
+  }
+}
+
 test "chords that share a line with the key are listed" {
   expect list_notes(each("Key: F | C7 |", "Key: | C7 |", "Key: F minor C7"), Part {})
     == Report { output: "C7  C7  C E G Bb\n" }
@@ -375,7 +389,7 @@ const scraps: List<Text> = [
   " ", " ", " ", " ", "\n", "|", " | ", ":", "(", ")", "[", "]", "/", ",", "%", "<?>", "<!>", " C",
   " F#", " Bb", " E", "A", "G", "#", "b", "x", "m", "-", "+", "maj", "Δ", "o", "sus", "add", "no",
   "3", "5", "6", "7", "9", "13", "b5", "#5", "b9", "/E", "6/9", "(b9, #11)", " walk", "Key: ",
-  " D.S. to ", "Form: ",
+  " D.S. to ", "Form: ", " Key:", "Key of ",
 ]
 
 fn chart_from(choices: [u8]) -> Text {

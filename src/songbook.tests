@@ -54,7 +54,8 @@ const comments_and_titles: List<Text> = [
   "title:C7",
   "# Try C7  | F7 |   here",
   "  #C7",
-  "Title: Rampart [F7]",
+  "Title: Rampart [F7]  Key: F",
+  "# Key: F",
   "Composer: A Smith",
   " ARRANGER:Bb Jones | [C7]",
 ]
@@ -65,6 +66,8 @@ const prose: List<Text> = [
   "Tempo: 120",
   "Just a closer  walk with thee,",
   "Go to the Mardi Gras",
+  "Key of my heart",
+  "The key: keep it slow",
   "Laissez les bons temps rouler, chère!",
 ]
 
@@ -152,7 +155,24 @@ fn Song.add_prose(edit self, edit rng: Rng) {
 }
 
 fn Song.add_key(edit self, edit rng: Rng) {
-  @keep(one_of(["Key: ", "KEY:  "], edit rng))
+  // Any line with no bar line may stand before the label.
+  match rng.below(10) {
+    0 => @add_prose(edit rng)
+    1 => @add_form(edit rng)
+    2 => @add_beats(edit rng)
+    3 => @add_label(edit rng)
+    4 => @add_key(edit rng)
+    else => {
+      @keep(one_of(["Key: ", "KEY:  ", "key:", "Key of ", " KEY  OF\t"], edit rng))
+      return @add_key_name(edit rng)
+    }
+  }
+
+  @keep(one_of(gaps, edit rng) + one_of(["Key: ", "KEY:  ", "key:"], edit rng))
+  @add_key_name(edit rng)
+}
+
+fn Song.add_key_name(edit self, edit rng: Rng) {
   @change("Ab", "Bb")
   @keep(one_of(["", " major", " Minor"], edit rng))
   if rng.below(2) == 0 {
