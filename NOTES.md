@@ -16,9 +16,9 @@ SPEC.md is a short brief, so these were decided without the band.
   `Go` is G diminished, and gets no mark. `Title:`, `#` or square brackets keep such text as it is.
 - **Is `D.S. to letter A` ever written?** Only the word straight after `to` names a section, so the
   `A` is taken as a chord, and is transposed with no mark. `D.S. to letter [A]` is kept.
-- **Should a chord that's left in prose fail the run?** `Bb vamp until cue`, `Key of Bb` and
-  `Tempo: 120  Key: Bb` stay in the old key, with a warning and an exit code of 0. A typo that looks
-  like a word, such as `Gmim` alone on its line, gets no warning.
+- **Should a chord that's left in prose fail the run?** `Bb vamp until cue` stays in the old key,
+  with a warning and an exit code of 0. A typo that looks like a word, such as `Gmim` alone on its
+  line, gets no warning.
 - **Is `Cb9` a chord on C-flat?** Yes, or a chart couldn't be transposed back. In the same way `Bbb5`
   is a power chord on B-double-flat, and `Gx4` is `G##sus4` and not a repeat. None gets a mark.
 - **Is `Cm7dim` a `Cdim7` or a `Cm7b5`?** It's read as `Cdim7`, with no mark.
@@ -76,8 +76,11 @@ Charts:
   `Title:`, `Composer:` and `Arranger:` don't need one.
 - Capitals don't matter in `Form:`, `D.S. to` or the like. The word after `D.S. to` may be in round
   brackets. If it has an unclosed one, it's marked as unreadable, to keep rule 3.
-- If a line starts with `Key:`, the next word is transposed or marked, but `notes` doesn't list it.
-  Prose may follow it. `flat`, `sharp` and `concert` are marked there, since they change its meaning.
+- `notes` doesn't list the key. Prose may follow it, but `flat`, `sharp` and `concert` are marked
+  there, since they change its meaning.
+- After the label `Key:`, the next word is the key even if it can't be read, and then it's marked.
+  That label and `Key of` name the key on a line with bar lines too.
+- A line may name several keys. `Key` has to be a word by itself, so `Low-key:` names none.
 - Bar lines that were in one column stay in one column, by padding with spaces, if the bar lines to
   their left lined up too. Tabs are taken to stop every 8 columns. Other spacing is kept, so chords
   above lyrics can drift a little.

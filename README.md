@@ -64,8 +64,12 @@ A chart is plain text, with chords between spaces or bar lines. These are kept a
 - a line that starts with `#`, `Title:`, `Composer:` or `Arranger:`
 - a line of prose with no bar line
 
-Every other word is taken as a chord, unless it stands where a section's name does. On a line that
-starts with `Key:`, the key is transposed too. NOTES.md has the finer points.
+Every other word is taken as a chord, unless it stands where a section's name does. NOTES.md has the
+finer points.
+
+**Keys.** The key is transposed too. A chord symbol is the key if it follows `Key of` at the start of
+a line, or `Key:` anywhere on a line with no bar line, as in `Tempo: 120  Key: Bb`. What stands before
+`Key:` is judged as a line by itself. Square brackets and lines that are kept whole name no key.
 
 **Sections.** Four places hold section names: `[square brackets]`, a one-word label that starts a line,
 such as `Intro:`, the word after `D.S. to` or `D.C. to`, and a line labeled `Form:` that has no bar

@@ -13,8 +13,8 @@ pub fn list_notes(chart: Str, part: Part) -> Report {
   var warnings = Report {}, symbols = Set<Text>()
   for index, text in line.split(chart) {
     found = read_line(text, index + 1, edit warnings)
-    for at, piece in found.pieces {
-      if piece.kind == :word and at != found.key_at { symbols.add(marks.remove(piece.text)) }
+    for piece in found.pieces {
+      if piece.kind == :word and not piece.is_key { symbols.add(marks.remove(piece.text)) }
       if piece.kind == :name { tell(piece, sections.write(piece), index + 1, edit warnings) }
     }
   }

@@ -228,9 +228,31 @@ test "however the key is named, it and what follows it are treated alike" {
   }
 }
 
+test "what stands before the key is judged as a line by itself" {
+  expect for_trumpet("Bb7 vamp  Key: F, nice and slow").output
+    == "C7 vamp<?>  Key: G, nice and slow"
+  expect for_trumpet("C7:Key:F") == Report { ..for_trumpet("C7:"), output: "C7<?>:Key:G" }
+  expect for_trumpet("A Closer Walk  Key: Bb")
+    == Report { ..for_trumpet("A Closer Walk"), output: "A Closer Walk  Key: C" }
+}
+
+test "brackets, other words and a Key: among bar lines name no key" {
+  expect for_trumpet("[Key: F] [Key of Bb]").output == "[Key: F] [Key of Bb<?>]"
+  expect for_trumpet("Monkey: F  Low-key: A slow old drag").output
+    == "Monkey: F  Low-key: A slow old drag"
+  expect for_trumpet("Play it in the key of F").output == "Play it in the key of F"
+  expect for_trumpet("| C | Key: F |\nKey:F | C |").output == "| D | Key<?>: G |\nKey<?>:G | D |"
+}
+
+test "a key's heading loses the marks of an earlier run" {
+  expect for_trumpet("Key<?> of<?> F7\nKey<?>:F") == Report { output: "Key of G7\nKey:G" }
+}
+
 test "chords that share a line with the key are listed" {
-  expect list_notes(each("Key: F | C7 |", "Key: | C7 |", "Key: F minor C7"), Part {})
-    == Report { output: "C7  C7  C E G Bb\n" }
+  expect list_notes(
+    each("Key: F | C7 |", "Key: | C7 |", "Key: F minor C7", "Key of F | C7 |"),
+    Part {},
+  ) == Report { output: "C7  C7  C E G Bb\n" }
   expect list_notes("Key: F | C9b9 |", Part {}).has_marks
 }
 

@@ -12,7 +12,6 @@ pub data Line {
   pieces: List<Piece>,  // Each `:word` among them is meant as a chord.
   // A word that could be a chord, on a line that was taken as prose.
   passed_over: Str? = none,
-  key_at: Int? = none,  // the piece that is the Bb of "Key: Bb", which is transposed but not played
 }
 
 // Each line keeps its ending.
@@ -48,24 +47,45 @@ pub fn read(text: Str) -> Line {
 
   if is_kept_whole(text) { return Line { pieces: [Piece { kind: :other, text }] } }
 
-  var line = Line { pieces: pieces.split(text) }
+  all = pieces.split(text)
+  if has_bar(all) { return judge(all) }
+
+  // What stands before a "Key:" is judged as a line by itself.
+  var line = Line { pieces: [] }, start = 0
+  for end in 1..=all.size {
+    if end < all.size and not is_key_with_colon(all, end) { continue }
+    stretch = judge(copy all[start..end])
+    line.pieces.extend(stretch.pieces)
+    line.passed_over = line.passed_over else stretch.passed_over
+    start = end
+  }
+
+  line
+}
+
+fn judge(take all: List<Piece>) -> Line {
+  claim pieces.joined(result.pieces) == pieces.joined(old all)
+
+  var line = Line { pieces: all }, key_at: Int? = none
   jumps = line.keep_jump_targets()
-  if find_label(line.pieces) is some(at) {
-    line.pieces[at].kind = :name
-    if is_keyword(line.pieces[at].text, "key") { line.find_key() }
-    if is_keyword(line.pieces[at].text, "form") and not has_bar(line.pieces) { line.keep_form() }
+  if find_key_heading(line.pieces) is some(last) {
+    line.keep_names(last + 1)
+    key_at = line.find_key()
+  } else if find_label(line.pieces) is some(at) {
+    is_form = is_keyword(line.pieces[at].text, "form") and not has_bar(line.pieces)
+    line.keep_names(if is_form { line.pieces.size } else { at + 1 })
   }
 
   // The key is transposed whatever follows it, so it has no say in whether the rest is prose.
-  rest = line.pieces[if line.key_at is some(key_at) { key_at + 1 } else { 0 }..]
+  rest = line.pieces[if key_at is some(at) { at + 1 } else { 0 }..]
+  if has_bar(rest) { return line }
   words = rest.filter(piece => piece.kind == :word).map(piece => marks.remove(piece.text))
 
   // A jump's target is no chord, but the "the" of "D.S. to the A section" still counts as prose.
-  english = jumps.filter(word => likeness(word) == :english)
-  if has_bar(rest) or not is_prose(words + english) { return line }
+  if not is_prose(words + jumps.filter(word => likeness(word) == :english)) { return line }
 
   passed_over = words.first_where(word => holds_chord(word))
-  line.keep_prose()
+  line.keep_prose(is_after_key: key_at is not none)
   Line { ..line, passed_over }
 }
 
@@ -105,38 +125,61 @@ fn find_next(all: [Piece], at: Int) -> Int? {
   at + 1 + skipped
 }
 
-fn Line.keep_form(edit self) {
+// Takes each word before `end` as a name.
+fn Line.keep_names(edit self, end: Int) {
   claim pieces.joined(@pieces) == pieces.joined(old @pieces)
 
-  for edit piece in @pieces {
-    if piece.kind == :word { piece.kind = :name }
+  for at, edit piece in @pieces {
+    if at < end and piece.kind == :word { piece.kind = :name }
   }
 }
 
-// The key is the first word after its label, unless a bar line comes first.
-fn Line.find_key(edit self) {
+// The last word of the "Key:" or "Key of" that starts the line, if it announces the key.
+fn find_key_heading(all: [Piece]) -> Int? {
+  at = try all.find_where(piece => not piece.text.is_blank())
+  if not is_keyword(all[at].text, "key") { return none }
+  if find_label(all) == at or (is_key_with_colon(all, at) and not has_bar(all)) { return at }
+  of = try find_next(all, at)
+  if is_keyword(all[of].text, "of") and is_before_symbol(all, of) { of } else { none }
+}
+
+// Whether "Key:" and then a chord symbol start at this piece.
+fn is_key_with_colon(all: [Piece], at: Int) -> Bool {
+  all[at].kind == :word
+    and all.get(at + 1)?.text == ":"
+    and is_keyword(all[at].text, "key")
+    and is_before_symbol(all, at + 1)
+}
+
+fn is_before_symbol(all: [Piece], at: Int) -> Bool {
+  find_next(all, at) is some(next) and symbol.parse(marks.remove(all[next].text)) is not none
+}
+
+// The key is the first word after its heading, unless a bar line comes first.
+fn Line.find_key(edit self) -> Int? {
   claim pieces.joined(@pieces) == pieces.joined(old @pieces)
 
   for edit piece in @pieces {
     if piece.text.lower_ascii() is "major" | "minor" { piece.kind = :other }
   }
 
-  at = @pieces.find_where(piece => piece.kind is :word | :bar) else return
-  if @pieces[at].kind != :word { return }
-  @key_at = at
+  at = try @pieces.find_where(piece => piece.kind is :word | :bar)
+  if @pieces[at].kind != :word { return none }
   mode = @pieces[at + 1..].first_where(piece => not piece.text.is_blank())
   is_minor = mode is some(next) and next.text.lower_ascii() is "minor" | "min" | "mi" | "m"
+  @pieces[at].is_key = true
   @pieces[at].is_minor_key = is_minor
+  at
 }
 
 // "Key: E flat" and "Key: Bb concert" would be false once transposed, so those words get marked.
 const key_changers: List<Text> = ["flat", "sharp", "♭", "#", "♯", "concert"]
 
-fn Line.keep_prose(edit self) {
+fn Line.keep_prose(edit self, is_after_key: Bool) {
   claim pieces.joined(@pieces) == pieces.joined(old @pieces)
 
-  for at, edit piece in @pieces {
-    is_about_key = @key_at is not none and (at == @key_at or changes_key(piece.text))
+  for edit piece in @pieces {
+    is_about_key = piece.is_key or (is_after_key and changes_key(piece.text))
     if piece.kind == :word and not is_about_key { piece.kind = :other }
   }
 }

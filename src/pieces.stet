@@ -11,7 +11,8 @@ pub type Kind =
 pub data Piece {
   kind: Kind,
   text: Str,
-  is_minor_key: Bool = false,      // whether it's the B of "Key: B minor"
+  is_key: Bool = false,  // whether it's the Bb of "Key: Bb", which is transposed but not played
+  is_minor_key: Bool = false,  // whether it's the B of "Key: B minor"
   is_before_letter: Bool = false,  // whether it's in brackets that run into a word, as in [F]saints
 }
 
