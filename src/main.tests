@@ -183,6 +183,14 @@ test "the key is transposed wherever a line names it" with scenarios {
   })
 }
 
+test "Gx4 may be a repeat, so it's marked" with scenarios {
+  with_tool(() => {
+    ran = run_command("chart --to Bb", input: "| Gx4 | Fx7 | F##7 | Fxm7 | G x4 |\n")
+    expect ran.stdout == "| Gx4<?> | Fx7<?> | G##7 | G##m7 | A x4 |\n"
+    expect ran.exit_code == 1 and ran.stderr.contains("Gx4")
+  })
+}
+
 test "a chart that can't be read exits with 2" with scenarios {
   with_tool(() => {
     expect run_command("chart lost")
