@@ -59,6 +59,19 @@ test "a natural sign straight after the root isn't guessed at" {
   expect spell("Bm♮7") == "B D F# A#"
 }
 
+test "an x is a double sharp, unless the symbol could be a letter and a count of repeats" {
+  for letter in "ABCDEFG".chars {
+    for count in 0..100 {
+      expect (count, parse("{letter}x{count}")) == (count, none)
+      for rest in ["m{count}", "{count}b9", "{count}/9", "{count}/E", "({count})", ""] {
+        expect parse("{letter}x{rest}") == parse("{letter}##{rest}")
+      }
+
+      expect parse("{letter}𝄪{count}") == parse("{letter}##{count}")
+    }
+  }
+}
+
 test "a contradictory suffix is kept as written, and clear of the root" {
   expect read("Cmin7sus4/G").name(:jazz) == "Cmin7sus4/G"
   expect read("CM7(b7)").name(:standard) == "CM7(b7)"
