@@ -20,7 +20,7 @@ SPEC.md is a short brief, so these were decided without the band.
   with a warning and an exit code of 0. A typo that looks like a word, such as `Gmim` alone on its
   line, gets no warning.
 - **Is `Cb9` a chord on C-flat?** Yes, or a chart couldn't be transposed back. In the same way `Bbb5`
-  is a power chord on B-double-flat, and `Gx4` is `G##sus4` and not a repeat. None gets a mark.
+  is a power chord on B-double-flat. Neither gets a mark.
 - **Is `Cm7dim` a `Cdim7` or a `Cm7b5`?** It's read as `Cdim7`, with no mark.
 
 ## Rules that must always hold
@@ -45,6 +45,8 @@ Symbols:
 - A root takes all the sharps or all the flats after its letter. So `Cb5` is a power chord on C-flat,
   and C with a flat 5th is `C(b5)`.
 - A natural sign straight after the root is unreadable, since `B♮7` could be `B7` or `Bmaj7`.
+- A letter, `x` and a number, with nothing more, is unreadable, since `Gx4` could be a repeat. That
+  includes `Fx7`, while `F##7`, `Fxm7` and `Fx6/9` are read.
 - A note name is a capital letter. So `C7/b9` has a flat 9th, `C/9` is `Cadd9`, and `C/e`, `C/3` and
   `C/Bb7` are unreadable.
 - `-` and `+` straight after the root mean minor and augmented, except before a 5. `C7+` is `C7#5`.

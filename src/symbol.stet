@@ -25,6 +25,7 @@ pub fn parse(text: Str) -> Symbol? {
       and chord.body.means(found)
   }
 
+  if could_be_repeat(text) { return none }
   (upper, bass) = split_bass(text)
   (root, written) = try note.read_start(upper)
   if written.starts_with("♮") { return none }  // In B♮7, it could belong to the B or to the 7.
@@ -44,6 +45,11 @@ spec fn Body.means(self, found: [Word]) -> Bool {
       and every tone: Tone { chord.has(tone) == meaning.plays(found, tone) }
     :contradictory(_, _) => meaning.is_contradictory(found)
   }
+}
+
+// Gx4 may be G four times, and not a chord on G double sharp.
+fn could_be_repeat(text: Str) -> Bool {
+  text.size > 2 and text[1] == 'x' and text.bytes[2..].all(byte => byte.is_digit())
 }
 
 // Any other slash, as in C6/9, is part of the suffix.
