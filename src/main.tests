@@ -191,6 +191,14 @@ test "Gx4 may be a repeat, so it's marked" with scenarios {
   })
 }
 
+test "Cm7dim may be half-diminished, so it's marked" with scenarios {
+  with_tool(() => {
+    ran = run_command("chart --to Bb", input: "| Cm7dim | C-7° | Cm9dim | Cdim7 | Cm7b5 |\n")
+    expect ran.stdout == "| Cm7dim<?> | C-7°<?> | Cm9dim<?> | Ddim7 | Dm7b5 |\n"
+    expect ran.exit_code == 1 and ran.stderr.contains("Cm7dim")
+  })
+}
+
 test "a chart that can't be read exits with 2" with scenarios {
   with_tool(() => {
     expect run_command("chart lost")
