@@ -64,6 +64,22 @@ test "however an altered tone is written, it's read as that tone or else marked"
   }
 }
 
+test "no minor chord with a number is read with a sign for diminished after it, in any style" {
+  sign = each("dim", "Dim", "o", "°", "º")
+  var rng = random.new(1)
+  for entry in dictionary.entries {
+    if entry.quality != "m" or entry.number.is_empty() { continue }
+    for change in dictionary.changes {
+      for head in [entry.written_with([], edit rng), entry.written_with([change], edit rng)] {
+        expect_formula("unreadable", [head + sign, "{head}({sign})", "{head}/{sign}"])
+        expect_formula("unreadable", ["{head}{sign}({change})"])
+      }
+    }
+  }
+
+  expect_formula("1 b3 b5 bb7", ["7{sign}", "m{sign}7"])
+}
+
 test "a sign for major means the same on either side of its number" {
   sign = each("M", "maj")
   for entry in dictionary.entries {
