@@ -21,7 +21,6 @@ SPEC.md is a short brief, so these were decided without the band.
   line, gets no warning.
 - **Is `Cb9` a chord on C-flat?** Yes, or a chart couldn't be transposed back. In the same way `Bbb5`
   is a power chord on B-double-flat. Neither gets a mark.
-- **Is `Cm7dim` a `Cdim7` or a `Cm7b5`?** It's read as `Cdim7`, with no mark.
 
 ## Rules that must always hold
 
@@ -52,6 +51,8 @@ Symbols:
 - `-` and `+` straight after the root mean minor and augmented, except before a 5. `C7+` is `C7#5`.
 - A sign that could belong to the chord or to the number beside it is unreadable, as in `C9aug11`,
   `C7(9+)`, `C7(m9)` and `Cm+7`. So are `Cmaj-7`, `Cdim-7` and `Csus(2)`.
+- A minor chord with a number and then a sign for diminished is unreadable, since `Cm7dim` and `C-7°`
+  could be `Cdim7` or `Cm7b5`.
 - `CΔ` and `C7M` are `Cmaj7`, `Cø` is `Cm7b5`, `C2` is `Cadd2`, and `C4` and `Csus` are `Csus4`.
 - An 11th chord keeps its 3rd. A 13th chord has an 11th only if it's minor, diminished or
   half-diminished.

@@ -77,7 +77,8 @@ fn Reader.next(edit self) -> List<Word>? {
   if is_first and @eat_any(dashes) { return [:minor] }
   for (spelling, word) in plain_words {
     if @eat(spelling) {
-      return if @could_alter_next(spelling, word) { none } else { [word] }
+      is_unclear = @could_alter_next(spelling, word) or @could_be_half_diminished(word)
+      return if is_unclear { none } else { [word] }
     }
   }
 
@@ -113,6 +114,11 @@ fn Reader.could_alter_next(self, spelling: Str, word: Word) -> Bool {
     and word is :minor | :diminished | :augmented
     and @peek_number() is some(number)
     and (number != 7 or spelling == "+")
+}
+
+// Cm7dim may be Cdim7 or Cm7b5.
+fn Reader.could_be_half_diminished(self, word: Word) -> Bool {
+  word == :diminished and @has_number and @found.has(:minor)
 }
 
 // Whether a quality that comes next may belong to the number just read, as in C7(9+) and C7(9m).
