@@ -52,8 +52,11 @@ pub fn read(text: Str) -> Line {
 
   // What stands before a "Key:" is judged as a line by itself.
   var line = Line { pieces: [] }, start = 0
-  for end in 1..=all.size {
-    if end < all.size and not is_key_with_colon(all, end) { continue }
+  while start < all.size {
+    invariant pieces.joined(line.pieces) == pieces.joined(all[..start])
+
+    var end = start + 1
+    while end < all.size and not is_key_with_colon(all, end) { end += 1 }
     stretch = judge(copy all[start..end])
     line.pieces.extend(stretch.pieces)
     line.passed_over = line.passed_over else stretch.passed_over

@@ -7,14 +7,39 @@ import ./pieces { Piece }
 import ./symbol
 
 pub fn write(name: Piece) -> Marked {
-  written = marks.remove(name.text)
-  if holds_chord(written) or (name.is_before_letter and is_section_letter(written)) {
-    return marks.write_doubtful(written)
+  spec bare = marks.remove(name.text)
+
+  // Only its mark may change, and it gets one new mark or none.
+  claim if result.problem is none {
+    result.text == bare or result.text == name.text
+  } else {
+    result.text == "{bare}<?>"
   }
+
+  claim if could_name_section(bare) {
+    (result.problem is not none) == name.is_before_letter
+  } else if symbol.parse(bare) is not none and bare != "Do" and bare != "Go" {
+    result.problem is not none
+  } else {
+    true
+  }
+
+  written = marks.remove(name.text)
+  is_doubtful = if is_section_letter(written) {
+    name.is_before_letter
+  } else {
+    holds_chord(written)
+  }
+
+  if is_doubtful { return marks.write_doubtful(written) }
 
   // An earlier run's mark may be all that ends a word such as "A(", so only a plain word loses it.
   is_plain = not written.is_empty() and written.chars.all(c => unicode.is_letter(c) or c.is_digit())
   Marked { text: if is_plain { written } else { name.text }, problem: none }
+}
+
+spec fn could_name_section(word: Str) -> Bool {
+  (word.size == 1 or (word.size == 2 and '1' <= word[1] <= '4')) and 'A' <= word[0] <= 'G'
 }
 
 fn is_section_letter(word: Str) -> Bool { word.bytes is ['A'..='G'] | ['A'..='G', '1'..='4'] }
@@ -25,7 +50,8 @@ fn is_chord(word: Str) -> Bool {
 
 // "Gm7." and "Bb-Eb" aren't symbols, but they hold chords. "Co-writer" and "Dom's" don't.
 fn holds_chord(word: Str) -> Bool {
-  is_chord(word.trim_end_chars(full_stops))
+  is_chord(word)
+    or is_chord(word.trim_end_chars(full_stops))
     or unicode.split_where(word, c => is_separator(c)).any(part => {
       names = line.names_in(part)
       is_chord(part)
