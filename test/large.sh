@@ -31,3 +31,13 @@ expect_exit_after 0 '| '
 expect_exit_after 0 'b9'
 expect_exit_after 1 '('
 expect_exit_after 1 'C( '
+expect_exit_after 0 ']'
+expect_exit_after 0 ' D.S. to A'
+expect_exit_after 1 '[F7]'
+
+# A line may name any number of keys or sections.
+repeat 'Key: Bb ' 200000 > keys
+"$PROGRAM" chart keys --to Bb > out
+repeat 'Key: C ' 200000 | cmp - out
+{ printf 'Form:'; repeat ' A B2' 200000; } > form
+"$PROGRAM" chart form --to Bb | cmp - form
