@@ -2,25 +2,8 @@
 
 ## Open questions about the spec
 
-SPEC.md is a short brief, so these were decided without the band.
-
-- **What does a chart look like?** Plain text, with chords between spaces or bar lines.
-- **Which "one style"?** `Cm7` and `Cmaj7` by default, or `C-7` and `CΔ7` on request.
-- **What counts as contradictory?** Asking for two versions of one degree, or asking for a degree
-  and leaving it out. That includes `C7b5#5` and `Cm7sus4`, which some books do print. Only the b9
-  and the #9 may sound together.
-- **Is a contradictory symbol transposed?** Its root and bass are, so that no horn is left in the
-  wrong key. The rest stays as it was written.
-- **Is "A Train", alone on a line, text or music?** Music, since half of its words could be chords.
-  So the `A` is transposed and `Train` is marked, which bends rule 7 to keep rule 2. A line that's just
-  `Go` is G diminished, and gets no mark. `Title:`, `#` or square brackets keep such text as it is.
 - **Is `D.S. to letter A` ever written?** Only the word straight after `to` names a section, so the
   `A` is taken as a chord, and is transposed with no mark. `D.S. to letter [A]` is kept.
-- **Should a chord that's left in prose fail the run?** `Bb vamp until cue` stays in the old key,
-  with a warning and an exit code of 0. A typo that looks like a word, such as `Gmim` alone on its
-  line, gets no warning.
-- **Is `Cb9` a chord on C-flat?** Yes, or a chart couldn't be transposed back. In the same way `Bbb5`
-  is a power chord on B-double-flat. Neither gets a mark.
 
 ## Rules that must always hold
 
@@ -41,8 +24,12 @@ SPEC.md is a short brief, so these were decided without the band.
 
 Symbols:
 
-- A root takes all the sharps or all the flats after its letter. So `Cb5` is a power chord on C-flat,
-  and C with a flat 5th is `C(b5)`.
+- There are two styles: `Cm7` and `Cmaj7` by default, or `C-7` and `CΔ7` on request.
+- A symbol is contradictory if it asks for two versions of one degree, or asks for a degree and leaves
+  it out. That includes `C7b5#5` and `Cm7sus4`. Only the b9 and the #9 may sound together.
+- A contradictory symbol's root and bass are transposed, and the rest stays as it was written.
+- A root takes all the sharps or all the flats after its letter. So `Cb9` is a 9th chord on C-flat,
+  `Cb5` and `Bbb5` are power chords, and C with a flat 5th is `C(b5)`. None gets a mark.
 - A natural sign straight after the root is unreadable, since `B♮7` could be `B7` or `Bmaj7`.
 - A letter, `x` and a number, with nothing more, is unreadable, since `Gx4` could be a repeat. That
   includes `Fx7`, while `F##7`, `Fxm7` and `Fx6/9` are read.
@@ -52,7 +39,7 @@ Symbols:
 - A sign that could belong to the chord or to the number beside it is unreadable, as in `C9aug11`,
   `C7(9+)`, `C7(m9)` and `Cm+7`. So are `Cmaj-7`, `Cdim-7` and `Csus(2)`.
 - A minor chord with a number and then a sign for diminished is unreadable, since `Cm7dim` and `C-7°`
-  could be `Cdim7` or `Cm7b5`.
+  could be `Cdim7` or `Cm7b5`. Any number counts, even that of `Cm(b9)dim`.
 - `CΔ` and `C7M` are `Cmaj7`, `Cø` is `Cm7b5`, `C2` is `Cadd2`, and `C4` and `Csus` are `Csus4`.
 - An 11th chord keeps its 3rd. A 13th chord has an 11th only if it's minor, diminished or
   half-diminished.
@@ -70,9 +57,13 @@ Respelling:
 
 Charts:
 
+- A chart is plain text, with chords between spaces or bar lines. Outside the four places that hold
+  section names, a bare letter is a chord.
 - A line with no bar line is prose if most of its words are no kind of chord, and the rest could only
   be three-note chords, as "A" and "Go" could. Such a possible chord gets a warning, but no mark, and
   doesn't change the exit code.
+- A line is music if half of its words could be chords. So in `A Train` the `A` is transposed and
+  `Train` is marked, which bends rule 7 to keep rule 2.
 - A line of nothing but chords, numbers and signs is never prose. So `Bb-Eb-F` is marked, and so is a
   lone `A.` or `Go!`.
 - A label's colon needs a space or the line's end after it, so the `Intro` of `Intro:C7` is marked.
@@ -88,7 +79,8 @@ Charts:
   their left lined up too. Tabs are taken to stop every 8 columns. Other spacing is kept, so chords
   above lyrics can drift a little.
 - Where a section's name could stand, a word that holds a chord among signs is marked as a whole, as
-  in `[Bb-Eb<?>]` and `[on Gm7.<?>]`. `Co-writer` isn't. In `[F G]saints`, both letters are marked.
+  in `[Bb-Eb<?>]` and `[on Gm7.<?>]`, to keep rule 8. `Co-writer` isn't. In `[F G]saints`, both
+  letters are marked.
 - Marks from an earlier run are dropped, and the symbols are judged again. Prose keeps its marks,
   and so does a section's name that has more than letters and digits, such as `A'<?>`.
 - A line ends at any of Unicode's line breaks, such as LF, CR or a form feed, and keeps its ending.

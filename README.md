@@ -81,6 +81,13 @@ line. Nothing in them is transposed or restyled.
   list it, and only warns.
 - `Do`, `Go` and words that aren't chords get no mark.
 
+**Limits.** The text can't always settle what's meant, so check a part for these:
+
+- A lone `A` or `Go` on a line is transposed, with no mark. So is the `A` of `D.S. to letter A`.
+- `[F]`, `Form: F blues` and a key on a title's line stay as written, with no mark. So does a typo
+  that's alone on its line, such as `Gmim`, or that stands where a section's name could.
+- A possible chord in prose, as in `Bb vamp until cue`, stays as written, and only gets a warning.
+
 ## What's proved, and what's tested
 
 The numbers are those of the rules in NOTES.md.
@@ -118,19 +125,27 @@ Only tested: reading the command line, passing on the right command's report, an
 
 **Marks (6).** Proved: a contradictory symbol is written with `<!>`, an unreadable one is written as
 it was with `<?>`, and a playable one gets no mark. `chart` and `spell` report marks just when some
-symbol needs one. An exit code of 0 or 1 means that the whole report was printed, and 1 that it has
+symbol or section name needs one. An exit code of 0 or 1 means that the whole report was printed, and 1 that it has
 marks.
 
 Only tested: which symbols `notes` finds in a chart, dropping the marks of an earlier run, and the
 reasons and warnings.
 
-**The rest of a chart (7).** Proved: each word that's taken as a chord is replaced by its rewritten
-form, and every other character but a space is kept, in order.
+**Section names (8, 9, 10).** Proved, for a word that's been found in one of the four places: it's
+written the same for every horn and style, and only its mark can change. If it's a chord symbol, and
+isn't a section name, `Do` or `Go`, it's marked. A section name is marked just when its bracket was
+found to have a letter after it.
 
-Only tested: where lines end, which words are taken as chords, the spaces, and reading the file. So
-nothing proves that every chord in a chart is found, and one that's taken as text stays in the old
-key. Charts are generated from known signs, labels, titles and chords, and compared with what they
-should become.
+Only tested: finding those places, that other words get no mark, marking a chord among signs such as
+`[Bb-Eb]`, and that marks don't pile up.
+
+**The rest of a chart (7).** Proved: each word that's taken as a chord is replaced by its rewritten
+form. Apart from the marks in those four places, every other character but a space is kept, in order.
+
+Only tested: where lines end, which words are taken as chords or keys, the spaces, and reading the
+file. So nothing proves that every chord in a chart is found, and one that's taken as text stays in
+the old key. Charts are generated from known signs, sections, keys, titles and chords, and compared
+with what they should become.
 
 The proofs cover runs that don't crash. Arithmetic is checked as the program runs, but overflowing it
 would take a note with some 10^18 accidentals. Scripts run very long charts and lines through the
