@@ -30,6 +30,7 @@ pub fn rewrite(chart: Str, part: Part) -> Report {
 
   var report = Report {}, rows = List<Row>()
   for index, text in line.split(chart) {
+    // The rows so far are what the lines so far should become.
     invariant rows.flat_map(row => row.ink())
       == line.split(chart)[..index].flat_map(done => ink_for(line.read(done).pieces, part))
 

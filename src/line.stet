@@ -66,6 +66,7 @@ pub fn read(text: Str) -> Line {
   line
 }
 
+// Decides which words of a line, or of a stretch of one, are names, the key, chords or prose.
 fn judge(take all: List<Piece>) -> Line {
   claim pieces.joined(result.pieces) == pieces.joined(old all)
 
@@ -121,10 +122,7 @@ fn find_jump_target(all: [Piece], at: Int) -> Int? {
 
 // The piece after this one, past any blanks and opening round brackets.
 fn find_next(all: [Piece], at: Int) -> Int? {
-  skipped = try all[at + 1..].find_where(piece => {
-    piece.text != "(" and not unicode.trim(piece.text).is_empty()
-  })
-
+  skipped = try all[at + 1..].find_where(piece => piece.text != "(" and not piece.text.is_blank())
   at + 1 + skipped
 }
 
@@ -192,12 +190,13 @@ fn changes_key(word: Str) -> Bool {
   key_changers.has(bare) or names_in(bare).any(name => key_changers.has(name))
 }
 
-const headings: List<Text> = ["title", "composer", "arranger"]
+const whole_line_labels: List<Text> = ["title", "composer", "arranger"]
 
 fn is_kept_whole(text: Str) -> Bool {
   trimmed = unicode.trim(text)
   trimmed.starts_with("#")
-    or (trimmed.cut(':') is (label, some(_)) and headings.any(known => is_keyword(label, known)))
+    or (trimmed.cut(':') is (label, some(_))
+      and whole_line_labels.any(known => is_keyword(label, known)))
 }
 
 // Capitals don't matter, and nor does a mark from an earlier run.
