@@ -2,8 +2,9 @@
 
 ## Open questions about the spec
 
-- **Is `D.S. to letter A` ever written?** Only the word straight after `to` names a section, so the
-  `A` is taken as a chord, and is transposed with no mark. `D.S. to letter [A]` is kept.
+- **Should `Key: B (minor)` be respelled as `Key: B minor` is?** Both are minor keys, but each key
+  has to keep the name that `--respell` gave it before. So the trumpet gets `Db (minor)` for one, and
+  `C# minor` for the other. `Key: B minor.` is like the first.
 
 ## Rules that must always hold
 
@@ -19,6 +20,11 @@
    could be a section name, or is `Do` or `Go`.
 9. Running a chart through again doesn't pile up marks.
 10. Section names are the same in every horn's part.
+11. After a change of key, every chord and bass note sounds the same distance from the key as it did
+    before, in every horn's part.
+12. Moving a chart to another key and back restores every chord, unless I asked for respelling.
+13. With the same options, `notes` and `chart` give each chord the same name.
+14. The old key is never guessed.
 
 ## Other rules
 
@@ -48,12 +54,37 @@ Symbols:
 - Leaving out a tone that isn't there, as in `C13(no11)`, is accepted.
 - Symbols with the same tones get the same name, so `C7(9)` comes back from transposing as `C9`.
 
+Keys:
+
+- A key is minor if its symbol has a minor 3rd, or if `minor`, `min`, `mi` or `m` comes next. That
+  word may be in round brackets or end a sentence, and capitals don't matter, except that `M` is
+  major. Any other key is major.
+- A key is in doubt if it's marked, or if a word after it is marked for changing its meaning, as in
+  `Key: E flat` or `Key: E b`. A word after a bar line isn't about the key.
+- `--key` takes a key at concert pitch: a capital from `A` to `G`, at most one `#` or `b`, and `m` if
+  it's minor. Anything else is a wrong command line, and so is `--key` with `spell`.
+- The old key is the first that the chart names, read for the `--from` horn. Every chord, bass note
+  and key moves by the interval from it to the new key, in letter and in pitch, wherever it stands.
+- If the chart names no key, or its first is in doubt, or just one of the old and new keys is minor,
+  `--key` prints nothing, says why, and exits with 2.
+
 Respelling:
 
-- A white key gets its natural name. A black key gets the name that gives the chord fewer
-  accidentals, and a tie keeps the nearer name. In a contradictory chord only the root counts.
+- A chord is respelled by itself if it's a key, has no key before it, follows a key that's in doubt,
+  or is given to `spell`. Then a white key gets its natural name. A black key gets the name that
+  gives the chord fewer accidentals, and a tie keeps the nearer name. In a contradictory chord only
+  the root counts.
 - The `B` of `Key: B minor` is respelled as the root of `Bm` would be.
+- Any other chord is named from the last key before it, as that key is written in the part, by the
+  first of these that fits:
+  1. A root on a white key gets its natural name.
+  2. A playable chord with a minor 3rd and a flat 5th takes the sharp name, if its root sounds
+     outside the key's scale. A minor key's scale is the natural minor.
+  3. A root a tritone from the key is respelled by itself.
+  4. Any other root is named as the key's own note, its perfect 4th or 5th, or its major or minor
+     2nd, 3rd, 6th or 7th.
 - The bass is spelled as it is in the chord, unless that takes a double accidental.
+- `notes` gives a symbol one row for each name that it gets, in the order in which they first appear.
 
 Charts:
 
@@ -70,6 +101,7 @@ Charts:
   `Title:`, `Composer:` and `Arranger:` don't need one.
 - Capitals don't matter in `Form:`, `D.S. to` or the like. The word after `D.S. to` may be in round
   brackets. If it has an unclosed one, it's marked as unreadable, to keep rule 3.
+- The word `letter` is passed over after `D.S. to` or `D.C. to`, so the next word names the section.
 - `notes` doesn't list the key. Prose may follow it, but `flat`, `sharp` and `concert` are marked
   there, since they change its meaning.
 - After the label `Key:`, the next word is the key even if it can't be read, and then it's marked.
