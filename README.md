@@ -72,8 +72,8 @@ a line, or `Key:` anywhere on a line with no bar line, as in `Tempo: 120  Key: B
 `Key:` is judged as a line by itself. Square brackets and lines that are kept whole name no key.
 
 **Sections.** Four places hold section names: `[square brackets]`, a one-word label that starts a line,
-such as `Intro:`, the word after `D.S. to` or `D.C. to`, and a line labeled `Form:` that has no bar
-line. Nothing in them is transposed or restyled.
+such as `Intro:`, the word after `D.S. to`, `D.C. to` or either with `letter`, and a line labeled
+`Form:` that has no bar line. Nothing in them is transposed or restyled.
 
 - A letter from `A` to `G`, alone or with a digit from 1 to 4, is a section name, and gets no mark.
   It's marked only if a letter comes straight after its closing bracket, as in `[F<?>]saints`.
@@ -83,7 +83,7 @@ line. Nothing in them is transposed or restyled.
 
 **Limits.** The text can't always settle what's meant, so check a part for these:
 
-- A lone `A` or `Go` on a line is transposed, with no mark. So is the `A` of `D.S. to letter A`.
+- A lone `A` or `Go` on a line is transposed, with no mark.
 - `[F]`, `Form: F blues` and a key on a title's line stay as written, with no mark. So does a typo
   that's alone on its line, such as `Gmim`, or that stands where a section's name could.
 - A possible chord in prose, as in `Bb vamp until cue`, stays as written, and only gets a warning.

@@ -45,6 +45,24 @@ test "only the word after a jump names a section" {
     == "| D.S. to (A) B | D.C. to Coda B | D.S. to | B | to B |"
 }
 
+test "a jump passes over the word letter" {
+  jump = each("D.S. to letter A", "d.c. TO Letter (B2)", "D.S. to (LETTER C)", "D.S. to letter [A]")
+  expect for_trumpet(jump) == Report { output: jump }
+  expect for_trumpet("| F {jump} F |") == Report { output: "| G {jump} G |" }
+  expect for_trumpet("F {jump} {jump} F") == Report { output: "G {jump} {jump} G" }
+}
+
+test "letter is passed over only straight after a jump, and within its bar" {
+  expect for_trumpet("| D.S. to letter | A | letter A | D.S. to A letter A |").output
+    == "| D.S. to letter | B | letter<?> B | D.S. to A letter<?> B |"
+}
+
+test "letter loses the mark that it used to get, and doesn't make a line prose" {
+  expect for_trumpet("D.S. to letter<?> A") == Report { output: "D.S. to letter A" }
+  expect for_trumpet("F D.S. to letter A D.C. to letter B")
+    == Report { output: "G D.S. to letter A D.C. to letter B" }
+}
+
 test "a jump that's written as prose stays prose" {
   expect for_trumpet("D.S. to the A section") == Report {
     output: "D.S. to the A section",
@@ -361,6 +379,8 @@ const places: List<(Text, Text)> = [
   ("  ", ": | % |"),
   ("D.S. to ", ""),
   ("| % D.C. to ", " :|"),
+  ("D.S. to letter ", ""),
+  ("| % D.C. to LETTER ", " :|"),
   ("Play it twice and then D.S. to ", ", nice and slow"),
   ("Form: ", ""),
   ("Form: Intro A ", " B Tag"),
@@ -411,7 +431,7 @@ const scraps: List<Text> = [
   " ", " ", " ", " ", "\n", "|", " | ", ":", "(", ")", "[", "]", "/", ",", "%", "<?>", "<!>", " C",
   " F#", " Bb", " E", "A", "G", "#", "b", "x", "m", "-", "+", "maj", "Δ", "o", "sus", "add", "no",
   "3", "5", "6", "7", "9", "13", "b5", "#5", "b9", "/E", "6/9", "(b9, #11)", " walk", "Key: ",
-  " D.S. to ", "Form: ", " Key:", "Key of ",
+  " D.S. to ", "Form: ", " Key:", "Key of ", "letter ",
 ]
 
 fn chart_from(choices: [u8]) -> Text {

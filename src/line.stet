@@ -96,12 +96,18 @@ fn judge(take all: List<Piece>) -> Line {
 fn has_bar(all: [Piece]) -> Bool { all.any(piece => piece.kind == :bar) }
 
 // Takes the word after each "D.S. to" or "D.C. to" as a section's name, and returns those words.
+// The "letter" of "D.S. to letter A" is kept too, but passed over, so it doesn't count as prose.
 fn Line.keep_jump_targets(edit self) -> List<Text> {
   claim pieces.joined(@pieces) == pieces.joined(old @pieces)
 
   var targets = List<Text>()
   for at in 0..@pieces.size {
-    target = find_jump_target(@pieces, at) else continue
+    var target = find_jump_target(@pieces, at) else continue
+    if is_keyword(@pieces[target].text, "letter") and find_name(@pieces, target) is some(next) {
+      @pieces[target].kind = :name
+      target = next
+    }
+
     @pieces[target].kind = :name
     targets.push(marks.remove(@pieces[target].text))
   }
@@ -113,11 +119,16 @@ fn Line.keep_jump_targets(edit self) -> List<Text> {
 fn find_jump_target(all: [Piece], at: Int) -> Int? {
   if not (is_keyword(all[at].text, "d.s.") or is_keyword(all[at].text, "d.c.")) { return none }
   to = try find_next(all, at)
-  target = try find_next(all, to)
-  if not is_keyword(all[to].text, "to") or all[target].kind != :word { return none }
+  if is_keyword(all[to].text, "to") { find_name(all, to) } else { none }
+}
+
+// The word after this piece, if it could be a section's name.
+fn find_name(all: [Piece], at: Int) -> Int? {
+  next = try find_next(all, at)
+  if all[next].kind != :word { return none }
 
   // A word with an unclosed bracket needs its mark, or it could swallow a chord on the next run.
-  if all[target].text.count("(") > all[target].text.count(")") { none } else { target }
+  if all[next].text.count("(") > all[next].text.count(")") { none } else { next }
 }
 
 // The piece after this one, past any blanks and opening round brackets.

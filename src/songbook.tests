@@ -128,6 +128,10 @@ fn Song.add_jump(edit self, edit rng: Rng) {
   if is_optional { @keep("(") }
   @keep(one_of(["D.S.", "D.C.", "d.s."], edit rng) + one_of(gaps, edit rng))
   @keep(one_of(["to", "To"], edit rng) + one_of(gaps, edit rng))
+  if rng.below(4) == 0 {
+    @keep(one_of(["letter", "Letter"], edit rng) + one_of(gaps, edit rng))
+  }
+
   match rng.below(6) {
     0 => @keep("Coda")
     1 => @add_brackets(edit rng)
