@@ -50,7 +50,7 @@ spec fn text_for(piece: Piece, part: Part) -> [u8] {
   if piece.kind == :name { return sections.write(piece).text.bytes }
   if piece.kind != :word { return piece.text.bytes }
   written = marks.remove(piece.text)
-  marks.write(written, part.arrange(written, piece.is_minor_key), part.style).text.bytes
+  marks.write(written, part.arrange(written, piece.is_spelled_as_minor), part.style).text.bytes
 }
 
 spec fn any_needs_mark(found: [Piece]) -> Bool { found.any(piece => needs_mark(piece)) }
@@ -103,7 +103,7 @@ fn read_line(text: Str, line_number: Int, edit report: Report) -> Line {
 
 fn arrange(word: Piece, part: Part) -> Marked {
   written = marks.remove(word.text)
-  marks.write(written, part.arrange(written, word.is_minor_key), part.style)
+  marks.write(written, part.arrange(written, word.is_spelled_as_minor), part.style)
 }
 
 // Reports the word's problem, if it has one.

@@ -80,17 +80,27 @@ fn judge(take all: List<Piece>) -> Line {
     line.keep_names(if is_form { line.pieces.size } else { at + 1 })
   }
 
+  line.keep_if_prose(key_at, jumps)
+  if key_at is some(at) {
+    line.pieces[at].is_changed = has_key_changer(line.pieces[at + 1..])
+  }
+
+  line
+}
+
+fn Line.keep_if_prose(edit self, key_at: Int?, jumps: [Text]) {
+  claim pieces.joined(@pieces) == pieces.joined(old @pieces)
+
   // The key is transposed whatever follows it, so it has no say in whether the rest is prose.
-  rest = line.pieces[if key_at is some(at) { at + 1 } else { 0 }..]
-  if has_bar(rest) { return line }
+  rest = @pieces[if key_at is some(at) { at + 1 } else { 0 }..]
+  if has_bar(rest) { return }
   words = rest.filter(piece => piece.kind == :word).map(piece => marks.remove(piece.text))
 
   // A jump's target is no chord, but the "the" of "D.S. to the A section" still counts as prose.
-  if not is_prose(words + jumps.filter(word => likeness(word) == :english)) { return line }
+  if not is_prose(words + jumps.filter(word => likeness(word) == :english)) { return }
 
-  passed_over = words.first_where(word => holds_chord(word))
-  line.keep_prose(is_after_key: key_at is not none)
-  Line { ..line, passed_over }
+  @passed_over = words.first_where(word => holds_chord(word))
+  @keep_prose(is_after_key: key_at is not none)
 }
 
 fn has_bar(all: [Piece]) -> Bool { all.any(piece => piece.kind == :bar) }
@@ -178,10 +188,33 @@ fn Line.find_key(edit self) -> Int? {
   at = try @pieces.find_where(piece => piece.kind is :word | :bar)
   if @pieces[at].kind != :word { return none }
   mode = @pieces[at + 1..].first_where(piece => not piece.text.is_blank())
-  is_minor = mode is some(next) and next.text.lower_ascii() is "minor" | "min" | "mi" | "m"
-  @pieces[at].is_key = true
-  @pieces[at].is_minor_key = is_minor
+  @pieces[at] = Piece {
+    ..@pieces[at],
+    is_key: true,
+    is_called_minor: find_next(@pieces, at) is some(next) and says_minor(@pieces[next].text),
+    is_spelled_as_minor: mode is some(word) and minor_words.has(word.text.lower_ascii()),
+  }
+
   at
+}
+
+const minor_words: List<Text> = ["minor", "min", "mi", "m"]
+
+// On a line with bar lines, the m of "Key: B m" gets a mark, and it's still minor on the way back.
+fn says_minor(word: Str) -> Bool {
+  bare = marks.remove(word).trim_end_chars(full_stops)
+  bare != "M" and minor_words.has(bare.lower_ascii())
+}
+
+pub const full_stops = ascii_set(".;!?")
+
+// Whether a word that follows a key, before any bar line, is marked for changing its meaning. The b
+// of "Key: E b" is marked too, unless it's part of some prose.
+fn has_key_changer(after: [Piece]) -> Bool {
+  near = after[..after.find_where(piece => piece.kind == :bar) else after.size]
+  near.any(piece => {
+    piece.kind == :word and (changes_key(piece.text) or marks.remove(piece.text) == "b")
+  })
 }
 
 // "Key: E flat" and "Key: Bb concert" would be false once transposed, so those words get marked.

@@ -51,7 +51,7 @@ fn is_chord(word: Str) -> Bool {
 // "Gm7." and "Bb-Eb" aren't symbols, but they hold chords. "Co-writer" and "Dom's" don't.
 fn holds_chord(word: Str) -> Bool {
   is_chord(word)
-    or is_chord(word.trim_end_chars(full_stops))
+    or is_chord(word.trim_end_chars(line.full_stops))
     or unicode.split_where(word, c => is_separator(c)).any(part => {
       names = line.names_in(part)
       is_chord(part)
@@ -59,8 +59,6 @@ fn holds_chord(word: Str) -> Bool {
           and names.all(name => line.is_chord_in_any_case(name)))
     })
 }
-
-const full_stops = ascii_set(".;!?")
 
 // No English word has one of these inside it, and nor does a symbol without brackets.
 fn is_separator(c: Char) -> Bool {

@@ -1,0 +1,31 @@
+// Major and minor keys, as the command line and a chart name them.
+import ./marks
+import ./note { Note }
+import ./pieces { Piece }
+import ./symbol
+
+pub data Key { tonic: Note, is_minor: Bool = false }
+
+pub Key is Shown {
+  fn text(self) -> Text {
+    if @is_minor { "{@tonic}m" } else { "{@tonic}" }
+  }
+}
+
+pub Key is FromText {
+  misfit = "must be a letter from A to G, at most one # or b, and m if it's minor"
+
+  fn read(text: Str) -> Key? {
+    name = text.trim_suffix("m")
+    if name.bytes is not [_] | [_, '#' | 'b'] { return none }
+    Key { tonic: try note.parse(name), is_minor: text.ends_with("m") }
+  }
+}
+
+// The key that this word of a chart names, as it's written there, or none if it's in doubt.
+pub fn named_by(word: Piece) -> Key? {
+  chord = try symbol.parse(marks.remove(word.text))
+  :playable(stack) = chord.body else return none
+  if word.is_changed { return none }
+  Key { tonic: chord.root, is_minor: stack.has(:minor_third) or word.is_called_minor }
+}
