@@ -24,7 +24,9 @@ pub Horn is FromText {
   }
 }
 
-// Only the root and the bass move, since every other note is spelled from the root.
+// The note that sounds when this horn's player reads `written`.
+pub fn Horn.concert_note(self, written: Note) -> Note { written.moved(-@fifths) }
+
 pub fn transpose(chord: Symbol, from: Horn, to: Horn) -> Symbol {
   claim result.body == chord.body
   claim sound_alike(chord.root, from, result.root, to)
@@ -33,12 +35,7 @@ pub fn transpose(chord: Symbol, from: Horn, to: Horn) -> Symbol {
     sound_alike(before, from, after, to)
   }
 
-  fifths = to.fifths - from.fifths
-  Symbol {
-    ..chord,
-    root: chord.root.moved(fifths),
-    bass: chord.bass.map(bass => bass.moved(fifths)),
-  }
+  chord.moved(to.fifths - from.fifths)
 }
 
 // How many letters and semitones below its part a horn sounds: a major 2nd, or a major 6th.

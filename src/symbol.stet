@@ -66,6 +66,11 @@ fn set_apart(written: Str) -> Text {
   if note.starts_with_accidental(written) { "({written})" } else { written }
 }
 
+// Only the root and the bass move, since every other note is spelled from the root.
+pub fn Symbol.moved(self, fifths: Int) -> Symbol {
+  Symbol { ..self, root: @root.moved(fifths), bass: @bass.map(bass => bass.moved(fifths)) }
+}
+
 pub fn Symbol.name(self, style: Style) -> Text {
   middle: Text = match @body {
     :playable(chord) => naming.suffix(chord, style)

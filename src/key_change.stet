@@ -1,0 +1,47 @@
+// Moves a tune from the first key that its chart names to another.
+import ./horn { Horn }
+import ./key { Key }
+import ./line
+import ./marks
+import ./note { Note }
+import ./symbol { Symbol }
+
+// The old key's note and the new key's, both at concert pitch.
+pub data KeyChange { from: Note, to: Note }
+
+pub const no_change = KeyChange { from: Note(:c, 0), to: Note(:c, 0) }
+
+pub fn KeyChange.apply(self, chord: Symbol) -> Symbol { chord.moved(@to.fifths - @from.fifths) }
+
+pub type Refusal =
+  | no_key
+  | in_doubt(line_number: Int, written: Text)
+  | other_mode(old_key: Key, new_key: Key)
+
+pub Refusal is Shown {
+  fn text(self) -> Text {
+    match self {
+      :no_key => "the chart names no key, so add a line such as \"Key: Bb\""
+      :in_doubt(line_number, written) => "the key \"{written}\" on line {line_number} is in doubt"
+      :other_mode(old_key, new_key) => {
+        "the chart's key, {old_key}, is {mode(old_key)}, but {new_key} is {mode(new_key)}"
+      }
+    }
+  }
+}
+
+fn mode(of: Key) -> Str {
+  if of.is_minor { "minor" } else { "major" }
+}
+
+// The change that takes a chart for the `from` horn to `new_key`. It never guesses the old key.
+pub fn find(chart: Str, from: Horn, new_key: Key) -> KeyChange {
+  for index, text in line.split(chart) {
+    word = line.read(text).pieces.first_where(piece => piece.is_key) else continue
+    old_key = key.named_by(word) else fail Refusal.in_doubt(index + 1, marks.remove(word.text))
+    if old_key.is_minor != new_key.is_minor { fail Refusal.other_mode(old_key, new_key) }
+    return KeyChange { from: from.concert_note(old_key.tonic), to: new_key.tonic }
+  }
+
+  fail Refusal.no_key
+}
