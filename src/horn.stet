@@ -59,6 +59,13 @@ pub spec fn concert_key(written: Note, horn: Horn) -> Int {
   (note.piano_key(written) - sounds_lower_by(horn).1).floor_mod(12)
 }
 
+// How many letters and piano keys above a concert note it sounds when this horn's player reads
+// `written`.
+pub spec fn distance(written: Note, horn: Horn, above: Note) -> (Int, Int) {
+  steps = written.letter().step - sounds_lower_by(horn).0 - above.letter().step
+  (steps.floor_mod(7), (concert_key(written, horn) - note.piano_key(above)).floor_mod(12))
+}
+
 pub proof fn transposing_back_restores(chord: Symbol, from: Horn, to: Horn) {
   claim transpose(transpose(chord, from, to), to, from) == chord
 }

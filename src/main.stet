@@ -4,6 +4,8 @@ import io
 import system
 import ./chart
 import ./horn { Horn }
+import ./key { Key }
+import ./key_change
 import ./listing
 import ./marks
 import ./naming { Style }
@@ -16,10 +18,11 @@ import ./symbol
 data Options {
   from: Horn = :c,  // the key of the instrument that the chords are written for: C, Bb or Eb
   to: Horn = :c,  // the key of the instrument to rewrite them for: C, Bb or Eb
+  key: Key?,  // the concert key to move a chart to, such as Eb or F#m, from the first that it names
   style: Style = :standard,  // standard writes Cm7 and Cmaj7, and jazz writes C-7 and CΔ7
   respell: Bool,  // use easier names, such as Eb7 for D#7, which may not transpose back exactly
   command: Command,
-}
+} where key is none or command is not :spell(_), "--key needs a chart, so it can't go with spell"
 
 type Command =
   | spell(symbols: Symbols)       // list the notes of these symbols
@@ -31,6 +34,7 @@ type Symbols = List<Text> where it.size > 0
 Options is cli.Cli {
   from as "-f --from KEY",
   to as "-t --to KEY",
+  key as "-k --key KEY",
   style as "-s --style",
   respell as "-r --respell",
   command as "COMMAND"
@@ -57,6 +61,7 @@ type NotText {}
 
 const exit_marked: u8 = 1
 const exit_cannot_read: u8 = 2
+const exit_cannot_change_key: u8 = 2
 const exit_output_lost: u8 = 3
 
 fn read_chart(file: cli.FileOrDash?) -> Text {
@@ -68,11 +73,24 @@ fn read_chart(file: cli.FileOrDash?) -> Text {
 }
 
 fn run(options: Options) -> Report {
-  part = Part { from: options.from, to: options.to, style: options.style, respell: options.respell }
+  var part = Part {
+    from: options.from,
+    to: options.to,
+    style: options.style,
+    respell: options.respell,
+  }
+
   match options.command {
     :spell(symbols) => listing.list(symbols, part)
-    :notes(file) => chart.list_notes(read_chart(file), part)
-    :chart(file) => chart.rewrite(read_chart(file), part)
+    :notes(file) | :chart(file) => {
+      text = read_chart(file)
+      if options.key is some(new_key) { part.change = key_change.find(text, part.from, new_key) }
+      if options.command is :notes(_) {
+        chart.list_notes(text, part)
+      } else {
+        chart.rewrite(text, part)
+      }
+    }
   }
 }
 
@@ -89,6 +107,10 @@ fn main() -> u8 {
     return match e {
       NotText(_) => io.report(exit_cannot_read, "chords: the chart isn't UTF-8 text")
       io.Error(reason) => io.report(exit_cannot_read, "chords: {reason}")
+      key_change.Refusal(reason) => {
+        why = system.unquoted_line("{reason}")
+        io.report(exit_cannot_change_key, "chords: can't change the key: {why}")
+      }
     }
   }
 

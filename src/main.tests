@@ -82,6 +82,7 @@ test "every command follows every combination of options" with scenarios {
 test "each option has a short name" with scenarios {
   with_tool(() => {
     expect run_command("chart -f Eb -t Bb -s jazz -r", input: "E#M7").stdout == "BbΔ7"
+    expect run_command("chart -k F", input: "Key: E").stdout == "Key: F"
   })
 }
 
@@ -196,6 +197,66 @@ test "Cm7dim may be half-diminished, so it's marked" with scenarios {
     ran = run_command("chart --to Bb", input: "| Cm7dim | C-7° | Cm9dim | Cdim7 | Cm7b5 |\n")
     expect ran.stdout == "| Cm7dim<?> | C-7°<?> | Cm9dim<?> | Ddim7 | Dm7b5 |\n"
     expect ran.exit_code == 1 and ran.stderr.contains("Cm7dim")
+  })
+}
+
+test "a new key moves every chord and key, above the first key too" with scenarios {
+  input = """
+    Title: Blues in E
+    Intro: | B7 |
+    Key: E
+    [A]
+    | E/G# | A#o7 | Bb7 | C#-7 F#7 | D.S. to letter A
+    Key of G
+    |: G6/9 D7/F# :|
+
+    """
+  stdout = """
+    Title: Blues in E
+    Intro: | C7 |
+    Key: F
+    [A]
+    | F/A | Bdim7 | Cb7 | Dm7 G7 | D.S. to letter A
+    Key of Ab
+    |: Ab6/9 Eb7/G :|
+
+    """
+  with_tool(() => {
+    expect run_command("chart --key F", input: input) == CommandResult { stdout }
+    expect run_command("notes --key F --to Bb", input: "Key: E\n| B7/D# |")
+      == CommandResult { stdout: "B7/D#  D7/F#  D F# A C over F#\n" }
+  })
+}
+
+test "a new key is at concert pitch, and leaves marks and styles to their rules" with scenarios {
+  input = "Key: A minor\n| Am7 | Bm7b5 E7b9 | D9b9 | H7 [F7] |\n"
+  with_tool(() => {
+    ran = run_command("chart --from Bb --to Eb --key Fm --style jazz", input: input)
+    expect ran.stdout == "Key: D minor\n| D-7 | Eø7 A7b9 | G9b9<!> | H7<?> [F7<?>] |\n"
+    expect ran.exit_code == 1 and ran.stderr.contains("H7")
+  })
+}
+
+test "the old key is never guessed" with scenarios {
+  command = each("chart", "notes")
+  (new_key, input, reason) = each(
+    ("Bb", "| F7 | Bb7 | C7 |\n", "the chart names no key, so add a line such as \"Key: Bb\""),
+    ("G", "Key: Cm\n| Cm | G7 |\n", "the chart's key, Cm, is minor, but G is major"),
+    ("Gm", "| H7 |\nKey: C\n", "the chart's key, C, is major, but Gm is minor"),
+    ("F", "Key: E flat\n| Eb | Bb7 |\nKey: F\n| F |\n", "the key \"E\" on line 1 is in doubt"),
+  )
+
+  with_tool(() => {
+    expect run_command("{command} --key {new_key}", input: input)
+      == CommandResult { exit_code: 2, stderr: "chords: can't change the key: {reason}\n" }
+  })
+}
+
+test "a malformed key, or a key with spell, is a wrong command line" with scenarios {
+  command = each("chart --key H", "notes --key Bbb", "chart --key", "spell C --key F")
+  with_tool(() => {
+    ran = run_command(command, input: "Key: C")
+    expect ran.exit_code == 2 and ran.stdout == "" and ran.stderr.contains("--key")
   })
 }
 

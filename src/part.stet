@@ -1,11 +1,18 @@
 // How one player wants their chords written.
 import ./horn { Horn }
+import ./key_change { KeyChange }
 import ./naming { Style }
 import ./note { Note }
 import ./respelling
 import ./symbol { Symbol }
 
-pub data Part { from: Horn = :c, to: Horn = :c, style: Style = :standard, respell: Bool = false }
+pub data Part {
+  from: Horn = :c,
+  to: Horn = :c,
+  style: Style = :standard,
+  respell: Bool = false,
+  change: KeyChange = key_change.no_change,
+}
 
 // Returns the symbol as this player needs it, or none if the text isn't one.
 pub fn Part.arrange(self, written: Str, is_minor_key: Bool = false) -> Symbol? {
@@ -21,17 +28,15 @@ pub fn Part.arrange(self, written: Str, is_minor_key: Bool = false) -> Symbol? {
     @stands_for(arranged, given)
   }
 
-  exact = horn.transpose(try symbol.parse(written), @from, @to)
+  exact = horn.transpose(@change.apply(try symbol.parse(written)), @from, @to)
   if @respell { respelling.respell(exact, is_minor_key) } else { exact }
 }
 
-// The player sounds the pitch that was given, and reads its exact spelling unless they asked not
-// to.
+// The player sounds a pitch as far from the new key as the given one was from the old. It's as many
+// letters from it too, unless they asked for respelling.
 spec fn Part.stands_for(self, arranged: Note, given: Note) -> Bool {
-  horn.concert_key(arranged, @to) == horn.concert_key(given, @from)
-    and if @respell {
-      arranged.sharps().abs() <= 1
-    } else {
-      horn.sound_alike(given, @from, arranged, @to)
-    }
+  (old_steps, old_semitones) = horn.distance(given, @from, @change.from)
+  (steps, semitones) = horn.distance(arranged, @to, @change.to)
+  semitones == old_semitones
+    and if @respell { arranged.sharps().abs() <= 1 } else { steps == old_steps }
 }
