@@ -1,7 +1,10 @@
 import random
 import ./dictionary { one_of }
 import ./horn { Horn }
+import ./key { Key }
+import ./key_change
 import ./naming { Style }
+import ./note { Letter, Note }
 import ./songbook
 import ./symbol
 
@@ -476,4 +479,45 @@ test "so it does for many more short charts" {
 
 test "any text survives the round trip" (chart: Text) {
   expect_round_trip(chart, :e_flat, :b_flat, :jazz)
+}
+
+fn in_key(chart: Str, new_key: Key, part: Part = Part {}) -> Report {
+  rewrite(chart, Part { ..part, change: key_change.find(chart, part.from, new_key) })
+}
+
+test "a generated chart that's moved up a tone reads as the trumpet's part did" {
+  for_many_songs(song => {
+    up_a_tone = Key { tonic: Note(:b, -1), is_minor: song.is_minor else false }
+    report = in_key("{song.concert}\nKey: Ab", up_a_tone)
+    expect without_padding(report.output) == without_padding("{song.trumpet}\nKey: Bb")
+    expect report.has_marks == song.has_marks
+  })
+}
+
+fn any_tonic(edit rng: random.Rng) -> Note { Note(Letter.all[rng.below(7)], rng.below(3) - 1) }
+
+// What may follow a key, and whether that makes it minor.
+const modes: List<(Text, Bool)> = [
+  (" ", false),
+  ("7 major ", false),
+  (" M ", false),
+  ("- ", true),
+  (" m ", true),
+  (" (minor) ", true),
+]
+
+test "moving a chart to another key and back restores every chord" {
+  var rng = random.new(1)
+  for _ in 0..20_000 {
+    (mode, is_minor) = modes[rng.below(modes.size)]
+    (home, away) = (any_tonic(edit rng), any_tonic(edit rng))
+    (from, to) = (Horn.all[rng.below(3)], Horn.all[rng.below(3)])
+
+    rest = one_of(["\n", "| "], edit rng) + chart_from(List.filled_by(12, _ => u8(rng.below(256))))
+    chart = "Key: {home.moved(from.fifths)}{mode}{rest}"
+    there = in_key(chart, Key { tonic: away, is_minor }, Part { from, to, style: :jazz })
+    back = in_key(there.output, Key { tonic: home, is_minor }, Part { from: to, to: from })
+    expect (chart, readings(back.output)) == (chart, readings(chart))
+    expect back.output.replace(" ", "") == rewrite(chart, Part {}).output.replace(" ", "")
+  }
 }

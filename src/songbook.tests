@@ -10,6 +10,7 @@ pub data Song {
   played: List<Text> = [],  // its symbols in order, as they were shared
   has_marks: Bool = false,
   has_marked_symbol: Bool = false,  // whether any of `played` is marked
+  is_minor: Bool? = none,  // whether its first key, if it has one, is Ab minor and not Ab major
 }
 
 const symbols: List<(Text, Text)> = [
@@ -178,7 +179,9 @@ fn Song.add_key(edit self, edit rng: Rng) {
 
 fn Song.add_key_name(edit self, edit rng: Rng) {
   @change("Ab", "Bb")
-  @keep(one_of(["", " major", " Minor"], edit rng))
+  mode = one_of(["", " major", " Minor"], edit rng)
+  @keep(mode)
+  @is_minor = @is_minor else (mode == " Minor")
   if rng.below(2) == 0 {
     @keep(one_of(gaps, edit rng))
     @add_prose(edit rng)
