@@ -6,6 +6,7 @@ import ./marks { Marked }
 import ./part { Part }
 import ./pieces { Piece }
 import ./report { Report }
+import ./respelling { Guide }
 import ./sections
 
 // Lists each symbol once, in the order in which they first appear.
@@ -50,7 +51,7 @@ spec fn text_for(piece: Piece, part: Part) -> [u8] {
   if piece.kind == :name { return sections.write(piece).text.bytes }
   if piece.kind != :word { return piece.text.bytes }
   written = marks.remove(piece.text)
-  marks.write(written, part.arrange(written, piece.is_spelled_as_minor), part.style).text.bytes
+  marks.write(written, part.arrange(written, guide_for(piece)), part.style).text.bytes
 }
 
 spec fn any_needs_mark(found: [Piece]) -> Bool { found.any(piece => needs_mark(piece)) }
@@ -103,7 +104,11 @@ fn read_line(text: Str, line_number: Int, edit report: Report) -> Line {
 
 fn arrange(word: Piece, part: Part) -> Marked {
   written = marks.remove(word.text)
-  marks.write(written, part.arrange(written, word.is_spelled_as_minor), part.style)
+  marks.write(written, part.arrange(written, guide_for(word)), part.style)
+}
+
+fn guide_for(word: Piece) -> Guide {
+  if word.is_spelled_as_minor { :minor_chord } else { :own_notes }
 }
 
 // Reports the word's problem, if it has one.

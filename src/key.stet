@@ -22,6 +22,12 @@ pub Key is FromText {
   }
 }
 
+// A scale is seven notes in a row of fifths. C major runs from F to B, and C minor from Ab to D.
+pub fn Key.has_pitch(self, sounded: Note) -> Bool {
+  flattest = @tonic.moved(if @is_minor { -4 } else { -1 })
+  (sounded.fifths - flattest.fifths).floor_mod(note.fifths_per_circle) < 7
+}
+
 // The key that this word of a chart names, as it's written there, or none if it's in doubt.
 pub fn named_by(word: Piece) -> Key? {
   chord = try symbol.parse(marks.remove(word.text))

@@ -17,6 +17,9 @@ pub table Letter | symbol: Str | step: Int | semitones: Int | fifths: Int {
 // Seven fifths up is the same letter with one more sharp.
 const fifths_per_sharp = 7
 
+// Twelve fifths up is the same piano key under another name.
+pub const fifths_per_circle = 12
+
 pub data Note { fifths: Int }
 
 // Flats are negative sharps.

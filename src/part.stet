@@ -3,7 +3,7 @@ import ./horn { Horn }
 import ./key_change { KeyChange }
 import ./naming { Style }
 import ./note { Note }
-import ./respelling
+import ./respelling { Guide }
 import ./symbol { Symbol }
 
 pub data Part {
@@ -15,7 +15,7 @@ pub data Part {
 }
 
 // Returns the symbol as this player needs it, or none if the text isn't one.
-pub fn Part.arrange(self, written: Str, is_minor_key: Bool = false) -> Symbol? {
+pub fn Part.arrange(self, written: Str, guide: Guide = :own_notes) -> Symbol? {
   claim (result is none) == (symbol.parse(written) is none)
   claim if symbol.parse(written) is some(given) and result is some(arranged) {
     arranged.body == given.body
@@ -29,7 +29,7 @@ pub fn Part.arrange(self, written: Str, is_minor_key: Bool = false) -> Symbol? {
   }
 
   exact = horn.transpose(@change.apply(try symbol.parse(written)), @from, @to)
-  if @respell { respelling.respell(exact, is_minor_key) } else { exact }
+  if @respell { respelling.respell(exact, guide) } else { exact }
 }
 
 // The player sounds a pitch as far from the new key as the given one was from the old. It's as many

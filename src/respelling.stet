@@ -1,10 +1,8 @@
 // Trades an exact but awkward spelling, such as D#7, for one that's easier to read, such as Eb7.
-import ./note { Note, piano_key }
+import ./key { Key }
+import ./note { Note, fifths_per_circle, piano_key }
 import ./symbol { Symbol }
 import ./tone { Tone }
-
-// Twelve fifths up is the same piano key under another name.
-const fifths_per_circle = 12
 
 // The plain names run from Gb up to A#. They leave out double accidentals, and Cb, Fb, E# and B#.
 const flattest_plain = -6
@@ -12,13 +10,21 @@ const sharpest_plain = 10
 
 const minor_triad: List<Tone> = [:root, :minor_third, :fifth]
 
+// A tritone is six fifths up or down, and every other interval has one name that's nearer.
+const fifths_per_tritone = 6
+
+// What decides between a black key's two names.
+pub type Guide =
+  | own_notes    // those of the chord itself
+  | minor_chord  // those of a minor chord, as for the B of "Key: B minor"
+  | in_key(Key)  // the key that the chord is in, as that's written in the part
+
 // A white key has its natural name, and a black key has just one accidental.
 pub spec fn is_plain(name: Note) -> Bool {
   name.sharps().abs() == if piano_key(name) is 1 | 3 | 6 | 8 | 10 { 1 } else { 0 }
 }
 
-// The note that names a minor key is respelled as the root of a minor chord would be.
-pub fn respell(chord: Symbol, is_minor_key: Bool = false) -> Symbol {
+pub fn respell(chord: Symbol, guide: Guide = :own_notes) -> Symbol {
   claim result.body == chord.body
   claim piano_key(result.root) == piano_key(chord.root) and is_plain(result.root)
   claim (result.bass is none) == (chord.bass is none)
@@ -26,9 +32,9 @@ pub fn respell(chord: Symbol, is_minor_key: Bool = false) -> Symbol {
     piano_key(after) == piano_key(before) and after.sharps().abs() <= 1
   }
 
-  (near, far) = plain_names(chord.root)
-  counted = if is_minor_key { minor_triad } else { tones_of(chord) }
-  root = if accidentals(counted, far) < accidentals(counted, near) { far } else { near }
+  counted = if guide is :minor_chord { minor_triad } else { tones_of(chord) }
+  by_key = if guide is :in_key(home) { root_in(home, chord) } else { none }
+  root = by_key else easiest_root(chord.root, counted)
   bass = chord.bass else return Symbol { ..chord, root }
   moved_bass = bass.moved(root.fifths - chord.root.fifths)
   proof note.a_fifth_is_seven_keys(bass)
@@ -36,6 +42,27 @@ pub fn respell(chord: Symbol, is_minor_key: Bool = false) -> Symbol {
   prove (root.fifths - chord.root.fifths).floor_mod(fifths_per_circle) == 0
   prove piano_key(moved_bass) == piano_key(bass)
   Symbol { ..chord, root, bass: respell_bass(moved_bass, counted.map(tone => tone.above(root))) }
+}
+
+// The name that gives these tones fewer accidentals, or the nearer one if it's a tie.
+fn easiest_root(written: Note, tones: [Tone]) -> Note {
+  (near, far) = plain_names(written)
+  if accidentals(tones, far) < accidentals(tones, near) { far } else { near }
+}
+
+// The name that a key gives the chord's root. It has no say about a black key a tritone away.
+fn root_in(home: Key, chord: Symbol) -> Note? {
+  (near, far) = plain_names(chord.root)
+  if near == far { return near }
+  if is_diminished(chord) and not home.has_pitch(near) {
+    return if near.fifths > far.fifths { near } else { far }
+  }
+
+  [near, far].first_where(name => (name.fifths - home.tonic.fifths).abs() < fifths_per_tritone)
+}
+
+fn is_diminished(chord: Symbol) -> Bool {
+  chord.body is :playable(stack) and stack.has(:minor_third) and stack.has(:flat_fifth)
 }
 
 // A black key's two plain names, with the one that's nearer to `written` first. A white key has

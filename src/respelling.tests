@@ -65,3 +65,76 @@ test "respelling twice changes nothing more" (root: i8, bass: i8?, suffix_number
 
   expect respell(once) == once
 }
+
+// The chords, respelled in a key.
+fn respelled_in(key_name: Str, chords: Str) -> Text {
+  home = Key.read(key_name) else panic("{key_name} isn't a key")
+  chords.words()
+    .map(text => {
+      respell(symbol.parse(text) else panic("can't read {text}"), :in_key(home)).name(:standard)
+    })
+    .join(" ")
+}
+
+test "in any key, a white key has its natural name" {
+  expect respelled_in(each("Gb", "F#", "Ebm", "C"), "Cb E#dim7 Fb7 B#m7b5") == "B Fdim7 E7 Cm7b5"
+}
+
+test "a diminished chord outside the scale has the sharp name" {
+  expect respelled_in("C", "Dbdim7 Ebdim Gbm7b5 Db7b5 Dbm7") == "C#dim7 D#dim F#m7b5 Db7b5 Dbm7"
+  expect respelled_in("Db", "D#m7b5") == "Ebm7b5"
+  expect respelled_in("Cm", "D#dim7 G#dim7 A#dim7 Dbdim7") == "Ebdim7 Abdim7 Bbdim7 C#dim7"
+  expect respelled_in("Ebm", "C#dim7 F#dim7") == "Dbdim7 Gbdim7"
+}
+
+test "a root a tritone from the key is named by its own notes" {
+  expect respelled_in("D", "G#7 Abm") == "Ab7 G#m"
+  expect respelled_in("C", "F# Gb") == "F# Gb"
+}
+
+test "any other root is named by its interval from the key" {
+  expect respelled_in("E", "Ab7") == "G#7"
+  expect respelled_in("Bb", "F#7") == "Gb7"
+  expect respelled_in("F", "A#7") == "Bb7"
+  expect respelled_in("C", "C#dim7sus4") == "Dbdim7sus4"  // It's contradictory.
+}
+
+test "the bass follows the root that the key gives" {
+  expect respelled_in("E", "Ab7/C Ab/Gb Eb/G Dbm/Fb") == "G#7/B# G#/F# D#/G C#m/E"
+}
+
+// Every key that respelling can write, with its names for the five black keys from C# up, worked
+// out by hand. A ? stands for the one that's a tritone away.
+const names_by_key: List<(Text, Text)> = [
+  ("Gb", "Db Eb Gb Ab Bb"),
+  ("Db", "Db Eb Gb Ab Bb"),
+  ("Ab", "Db Eb Gb Ab Bb"),
+  ("Eb", "Db Eb Gb Ab Bb"),
+  ("Bb", "Db Eb Gb Ab Bb"),
+  ("F", "Db Eb Gb Ab Bb"),
+  ("C", "Db Eb ? Ab Bb"),
+  ("G", "? Eb F# Ab Bb"),
+  ("D", "C# Eb F# ? Bb"),
+  ("A", "C# ? F# G# Bb"),
+  ("E", "C# D# F# G# ?"),
+  ("B", "C# D# F# G# A#"),
+  ("F#", "C# D# F# G# A#"),
+  ("C#", "C# D# F# G# A#"),
+  ("G#", "C# D# F# G# A#"),
+  ("D#", "C# D# F# G# A#"),
+  ("A#", "C# D# F# G# A#"),
+]
+
+test "every key names every black key as the table does, however it was spelled" {
+  (tonic, names) = each(names_by_key)
+  mode = each("", "m")
+  for at, (sharp, flat, sharper, flatter) in black_keys {
+    name = names.words().list()[at]
+    for root in [sharp, flat, sharper, flatter] {
+      for rest in ["", "m7", "7b5", "9b9"] {
+        expect respelled_in(tonic + mode, root + rest)
+          == if name == "?" { respelled(root + rest) } else { "{name}{rest}" }
+      }
+    }
+  }
+}
