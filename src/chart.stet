@@ -1,7 +1,8 @@
 // What the commands do with a whole chart.
 import ./grid { Cell, Row }
+import ./key { Key }
 import ./line { Line }
-import ./listing
+import ./listing { Entry }
 import ./marks { Marked }
 import ./part { Part }
 import ./pieces { Piece }
@@ -9,49 +10,75 @@ import ./report { Report }
 import ./respelling { Guide }
 import ./sections
 
-// Lists each symbol once, in the order in which they first appear.
+// Lists each symbol once for each name that it gets, in the order in which they first appear.
 pub fn list_notes(chart: Str, part: Part) -> Report {
-  var warnings = Report {}, symbols = Set<Text>()
+  var warnings = Report {}, entries = Set<Entry>(), home: Key? = none
   for index, text in line.split(chart) {
     found = read_line(text, index + 1, edit warnings)
     for piece in found.pieces {
-      if piece.kind == :word and not piece.is_key { symbols.add(marks.remove(piece.text)) }
+      if piece.is_key { home = written_key(piece, part) }
+      if piece.kind == :word and not piece.is_key {
+        entries.add(Entry { written: marks.remove(piece.text), guide: guide_for(piece, home) })
+      }
+
       if piece.kind == :name { tell(piece, sections.write(piece), index + 1, edit warnings) }
     }
   }
 
-  Report { ..listing.list(symbols.keys(), part), messages: warnings.messages }
+  Report { ..listing.list_distinct(entries.keys(), part), messages: warnings.messages }
 }
 
 // Rewrites the chart for one player, changing only its chords and the padding before bar lines.
 pub fn rewrite(chart: Str, part: Part) -> Report {
-  claim grid.ink(result.output.bytes)
-    == line.split(chart).flat_map(text => ink_for(line.read(text).pieces, part))
+  claim grid.ink(result.output.bytes) == ink_for_lines(line.split(chart), part)
   claim result.has_marks == line.split(chart).any(text => any_needs_mark(line.read(text).pieces))
 
-  var report = Report {}, rows = List<Row>()
+  var report = Report {}, rows = List<Row>(), home: Key? = none
   for index, text in line.split(chart) {
     // The rows so far are what the lines so far should become.
-    invariant rows.flat_map(row => row.ink())
-      == line.split(chart)[..index].flat_map(done => ink_for(line.read(done).pieces, part))
+    invariant rows.flat_map(row => row.ink()) == ink_for_lines(line.split(chart)[..index], part)
+    invariant home == key_after_lines(line.split(chart)[..index], part)
 
-    rows.push(rewrite_line(text, part, index + 1, edit report))
+    rows.push(rewrite_line(text, part, index + 1, edit home, edit report))
   }
 
   report.output = grid.join(rows)
   report
 }
 
-// What these pieces should become, apart from spaces: each chord is arranged, and the rest is kept.
-spec fn ink_for(found: [Piece], part: Part) -> [u8] {
-  found.flat_map(piece => grid.ink(text_for(piece, part)))
+// What these lines should become, apart from spaces: each chord is arranged by the last key before
+// it, and the rest is kept.
+spec fn ink_for_lines(lines: [Str], part: Part) -> [u8] {
+  last = lines.last() else return []
+  above = lines[..lines.size - 1]
+  ink_for_lines(above, part) + ink_for(line.read(last).pieces, part, key_after_lines(above, part))
 }
 
-spec fn text_for(piece: Piece, part: Part) -> [u8] {
+spec fn ink_for(found: [Piece], part: Part, start: Key?) -> [u8] {
+  last = found.last() else return []
+  before = found[..found.size - 1]
+  ink_for(before, part, start) + grid.ink(text_for(last, part, key_after(before, part, start)))
+}
+
+spec fn key_after_lines(lines: [Str], part: Part) -> Key? {
+  last = lines.last() else return none
+  key_after(line.read(last).pieces, part, key_after_lines(lines[..lines.size - 1], part))
+}
+
+spec fn key_after(found: [Piece], part: Part, start: Key?) -> Key? {
+  last = found.last() else return start
+  if last.is_key {
+    written_key(last, part)
+  } else {
+    key_after(found[..found.size - 1], part, start)
+  }
+}
+
+spec fn text_for(piece: Piece, part: Part, home: Key?) -> [u8] {
   if piece.kind == :name { return sections.write(piece).text.bytes }
   if piece.kind != :word { return piece.text.bytes }
   written = marks.remove(piece.text)
-  marks.write(written, part.arrange(written, guide_for(piece)), part.style).text.bytes
+  marks.write(written, part.arrange(written, guide_for(piece, home)), part.style).text.bytes
 }
 
 spec fn any_needs_mark(found: [Piece]) -> Bool { found.any(piece => needs_mark(piece)) }
@@ -64,8 +91,16 @@ spec fn needs_mark(piece: Piece) -> Bool {
   }
 }
 
-fn rewrite_line(text: Str, part: Part, line_number: Int, edit report: Report) -> Row {
-  claim result.ink() == ink_for(line.read(text).pieces, part)
+// `home` is the key that chords are respelled in, which carries on from line to line.
+fn rewrite_line(
+  text: Str,
+  part: Part,
+  line_number: Int,
+  edit home: Key?,
+  edit report: Report,
+) -> Row {
+  claim result.ink() == ink_for(line.read(text).pieces, part, old home)
+  claim home == key_after(line.read(text).pieces, part, old home)
   claim report.has_marks == (old report.has_marks or any_needs_mark(line.read(text).pieces))
 
   var cells = List<Cell>(), cell = Cell {}
@@ -73,12 +108,18 @@ fn rewrite_line(text: Str, part: Part, line_number: Int, edit report: Report) ->
   for at, piece in found {
     invariant cell.bar.is_empty()
     invariant cells.flat_map(done => done.ink()) + grid.ink(cell.text.bytes)
-      == ink_for(found[..at], part)
+      == ink_for(found[..at], part, old home)
+    invariant home == key_after(found[..at], part, old home)
     invariant report.has_marks == (old report.has_marks or any_needs_mark(found[..at]))
 
     match piece.kind {
       :word | :name => {
-        marked = if piece.kind == :word { arrange(piece, part) } else { sections.write(piece) }
+        marked = if piece.kind == :word {
+          arrange(piece, part, home)
+        } else {
+          sections.write(piece)
+        }
+
         tell(piece, marked, line_number, edit report)
         cell.add(piece.text, marked.text)
       }
@@ -88,6 +129,8 @@ fn rewrite_line(text: Str, part: Part, line_number: Int, edit report: Report) ->
         cells.push(replace(edit cell, Cell {}))
       }
     }
+
+    if piece.is_key { home = written_key(piece, part) }
   }
 
   Row { cells, tail: cell.text }
@@ -102,13 +145,26 @@ fn read_line(text: Str, line_number: Int, edit report: Report) -> Line {
   found
 }
 
-fn arrange(word: Piece, part: Part) -> Marked {
+fn arrange(word: Piece, part: Part, home: Key?) -> Marked {
   written = marks.remove(word.text)
-  marks.write(written, part.arrange(written, guide_for(word)), part.style)
+  marks.write(written, part.arrange(written, guide_for(word, home)), part.style)
 }
 
-fn guide_for(word: Piece) -> Guide {
-  if word.is_spelled_as_minor { :minor_chord } else { :own_notes }
+// A key is respelled by itself, and a chord by the key that it's in, if that's known.
+fn guide_for(word: Piece, home: Key?) -> Guide {
+  if word.is_key {
+    return if word.is_spelled_as_minor { :minor_chord } else { :own_notes }
+  }
+
+  if home is some(known) { :in_key(known) } else { :own_notes }
+}
+
+// The key that this word names, as it's written in a respelled part, unless it's in doubt.
+fn written_key(word: Piece, part: Part) -> Key? {
+  if not part.respell { return none }
+  named = try key.named_by(word)
+  arranged = try part.arrange(marks.remove(word.text), guide_for(word, none))
+  Key { ..named, tonic: arranged.root }
 }
 
 // Reports the word's problem, if it has one.

@@ -3,22 +3,41 @@ import unicode
 import ./marks
 import ./part { Part }
 import ./report { Report }
+import ./respelling { Guide }
 import ./symbol { Symbol }
+
+// A symbol as it stands in a chart, where the key before it may decide its name.
+pub data Entry { written: Text, guide: Guide }
+
+type Row { cells: List<Text>, is_marked: Bool }
 
 pub fn list(symbols: [Text], part: Part) -> Report {
   claim result.has_marks == symbols.any(written => marks.is_needed(written))
 
-  var rows = List<List<Text>>(), has_marks = false
-  for at, written in symbols {
-    invariant has_marks == symbols[..at].any(done => marks.is_needed(done))
+  tabulate(symbols.map(written => describe(written, :own_notes, part)))
+}
 
-    reading = part.arrange(written)
-    marked = marks.write(written, reading, part.style)
-    if marked.problem is not none { has_marks = true }
-    rows.push([written, marked.text, marked.problem else spell(reading)])
+// Entries share a row if they're written alike and get the same name.
+pub fn list_distinct(entries: [Entry], part: Part) -> Report {
+  claim result.has_marks == entries.any(entry => marks.is_needed(entry.written))
+
+  tabulate(Set.of(entries.map(entry => describe(entry.written, entry.guide, part))).keys())
+}
+
+fn describe(written: Str, guide: Guide, part: Part) -> Row {
+  claim result.is_marked == marks.is_needed(written)
+
+  reading = part.arrange(written, guide)
+  marked = marks.write(written, reading, part.style)
+  Row {
+    cells: [written, marked.text, marked.problem else spell(reading)],
+    is_marked: marked.problem is not none,
   }
+}
 
-  Report { output: unicode.format_table(rows, []), has_marks }
+fn tabulate(rows: [Row]) -> Report {
+  has_marks = rows.any(row => row.is_marked)
+  Report { output: unicode.format_table(rows.map(row => row.cells), []), has_marks }
 }
 
 fn spell(reading: Symbol?) -> Text {

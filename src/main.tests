@@ -260,6 +260,55 @@ test "a malformed key, or a key with spell, is a wrong command line" with scenar
   })
 }
 
+test "chords are respelled by the key before them" with scenarios {
+  input = """
+    Intro: | E |
+    Key: B
+    | B | E/G# | C#m7b5 | A#dim7 | F#7 |
+    Key: Ab
+    |: Ab E7 Eb7 | Bdim7 :|
+    Key: D
+    | D F#7 Bm7 Ab7 G7 |
+
+    """
+  stdout = """
+    Intro: | F# |
+    Key: Db
+    | Db | Gb/Bb | Ebm7b5 | Cdim7 | Ab7 |
+    Key: Bb
+    |: Bb Gb7 F7 | C#dim7 :|
+    Key: E
+    | E G#7 C#m7 Bb7 A7 |
+
+    """
+  with_tool(() => {
+    expect run_command("chart --to Bb --respell", input: input) == CommandResult { stdout }
+  })
+}
+
+test "a new key is respelled for the horn, and its chords follow it" with scenarios {
+  input = "Key: Bb\n| Bb7 | Eb7 Eo7 | Bb/F G7 | Cm7 F7 |\n"
+  with_tool(() => {
+    expect run_command("chart --key E --to Eb --respell", input: input)
+      == CommandResult { stdout: "Key: Db\n| Db7 | Gb7 Gdim7 | Db/Ab Bb7 | Ebm7 Ab7 |\n" }
+  })
+}
+
+test "notes gives a symbol a row for each name that it gets" with scenarios {
+  input = "Key: F\n| F | Bb7 | Ab7 |\nKey: C#m\n| Ab7 | Bb7 | Ab7 |\n"
+  stdout = """
+    F    Eb   Eb G Bb
+    Bb7  Ab7  Ab C Eb Gb
+    Ab7  Gb7  Gb Bb Db Fb
+    Ab7  F#7  F# A# C# E
+    Bb7  G#7  G# B# D# F#
+
+    """
+  with_tool(() => {
+    expect run_command("notes --key Eb --respell", input: input) == CommandResult { stdout }
+  })
+}
+
 test "a chart that can't be read exits with 2" with scenarios {
   with_tool(() => {
     expect run_command("chart lost")
