@@ -7,9 +7,9 @@ import ./respelling { Guide }
 import ./symbol { Symbol }
 
 // A symbol as it stands in a chart, where the key before it may decide its name.
-pub data Entry { written: Text, guide: Guide }
+pub data Entry { written: Str, guide: Guide }
 
-type Row { cells: List<Text>, is_marked: Bool }
+type Row { written: Text, name: Text, notes: Text, is_marked: Bool }
 
 pub fn list(symbols: [Text], part: Part) -> Report {
   claim result.has_marks == symbols.any(written => marks.is_needed(written))
@@ -21,7 +21,13 @@ pub fn list(symbols: [Text], part: Part) -> Report {
 pub fn list_distinct(entries: [Entry], part: Part) -> Report {
   claim result.has_marks == entries.any(entry => marks.is_needed(entry.written))
 
-  tabulate(Set.of(entries.map(entry => describe(entry.written, entry.guide, part))).keys())
+  var rows = List<Row>(), seen = Set<(Str, Text)>()
+  for entry in entries {
+    row = describe(entry.written, entry.guide, part)
+    if seen.add((entry.written, row.name)) { rows.push(row) }
+  }
+
+  tabulate(rows)
 }
 
 fn describe(written: Str, guide: Guide, part: Part) -> Row {
@@ -30,14 +36,18 @@ fn describe(written: Str, guide: Guide, part: Part) -> Row {
   reading = part.arrange(written, guide)
   marked = marks.write(written, reading, part.style)
   Row {
-    cells: [written, marked.text, marked.problem else spell(reading)],
+    written,
+    name: marked.text,
+    notes: marked.problem else spell(reading),
     is_marked: marked.problem is not none,
   }
 }
 
-fn tabulate(rows: [Row]) -> Report {
+fn tabulate(take rows: List<Row>) -> Report {
   has_marks = rows.any(row => row.is_marked)
-  Report { output: unicode.format_table(rows.map(row => row.cells), []), has_marks }
+  var cells = List<List<Text>>()
+  for row in take rows { cells.push([row.written, row.name, row.notes]) }
+  Report { output: unicode.format_table(cells, []), has_marks }
 }
 
 fn spell(reading: Symbol?) -> Text {
