@@ -33,6 +33,7 @@ expect_exit_after 1 '('
 expect_exit_after 1 'C( '
 expect_exit_after 0 ']'
 expect_exit_after 0 ' D.S. to A'
+expect_exit_after 0 ' D.S. to letter A'
 expect_exit_after 1 '[F7]'
 
 # A line may name any number of keys or sections.
@@ -41,3 +42,15 @@ repeat 'Key: Bb ' 200000 > keys
 repeat 'Key: C ' 200000 | cmp - out
 { printf 'Form:'; repeat ' A B2' 200000; } > form
 "$PROGRAM" chart form --to Bb | cmp - form
+
+# The old key may come last, and every chord may be in a key of its own.
+{ cat concert; echo 'Key: Bb'; } > late
+"$PROGRAM" chart late --key E --to Bb > moved
+
+# These bar lines happen to line up in the new key, and then they stay so, which takes padding.
+"$PROGRAM" chart moved --key Bb --from Bb | tr -s ' ' > back
+tr -s ' ' < late | cmp - back
+repeat 'Key: E Ab7 Key: F G#7 ' 100000 > changes
+"$PROGRAM" chart changes --key E --respell > out
+repeat 'Key: E G#7 Key: F Ab7 ' 100000 | cmp - out
+[ "$("$PROGRAM" notes changes --key E --respell | wc -l)" -eq 2 ]
