@@ -59,11 +59,25 @@ pub spec fn concert_key(written: Note, horn: Horn) -> Int {
   (note.piano_key(written) - sounds_lower_by(horn).1).floor_mod(12)
 }
 
-// How many letters and piano keys above a concert note it sounds when this horn's player reads
-// `written`.
-pub spec fn distance(written: Note, horn: Horn, above: Note) -> (Int, Int) {
-  steps = written.letter().step - sounds_lower_by(horn).0 - above.letter().step
-  (steps.floor_mod(7), (concert_key(written, horn) - note.piano_key(above)).floor_mod(12))
+// How many letters above a concert note it sounds when this horn's player reads `written`.
+pub spec fn steps_above(written: Note, horn: Horn, above: Note) -> Int {
+  (written.letter().step - sounds_lower_by(horn).0 - above.letter().step).floor_mod(7)
+}
+
+// The same, in piano keys.
+pub spec fn keys_above(written: Note, horn: Horn, above: Note) -> Int {
+  (concert_key(written, horn) - note.piano_key(above)).floor_mod(12)
+}
+
+pub proof fn distance_in_fifths(written: Note, horn: Horn, above: Note) {
+  spec fifths = written.fifths - horn.fifths - above.fifths
+  claim steps_above(written, horn, above) == (4 * fifths).floor_mod(7)
+  claim keys_above(written, horn, above) == (7 * fifths).floor_mod(12)
+
+  note.a_fifth_is_four_steps(written)
+  note.a_fifth_is_four_steps(above)
+  note.a_fifth_is_seven_keys(written)
+  note.a_fifth_is_seven_keys(above)
 }
 
 pub proof fn transposing_back_restores(chord: Symbol, from: Horn, to: Horn) {

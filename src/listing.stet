@@ -22,7 +22,13 @@ pub fn list_distinct(entries: [Entry], part: Part) -> Report {
   claim result.has_marks == entries.any(entry => marks.is_needed(entry.written))
 
   var rows = List<Row>(), seen = Set<(Str, Text)>()
-  for entry in entries {
+  for at, entry in entries {
+    invariant rows.any(row => row.is_marked)
+      == entries[..at].any(done => marks.is_needed(done.written))
+    invariant every pair in seen {
+      if marks.is_needed(pair.0) { rows.any(row => row.is_marked) }
+    }
+
     row = describe(entry.written, entry.guide, part)
     if seen.add((entry.written, row.name)) { rows.push(row) }
   }

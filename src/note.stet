@@ -50,6 +50,10 @@ pub proof fn a_fifth_is_seven_keys(note: Note) {
   claim piano_key(note) == (7 * note.fifths).floor_mod(12)
 }
 
+pub proof fn a_fifth_is_four_steps(note: Note) {
+  claim note.letter().step == (4 * note.fifths).floor_mod(7)
+}
+
 pub Note is Shown {
   fn text(self) -> Text { "{@letter().symbol}{accidental(@sharps())}" }
 }

@@ -28,15 +28,44 @@ pub fn Part.arrange(self, written: Str, guide: Guide = :own_notes) -> Symbol? {
     @stands_for(arranged, given)
   }
 
-  exact = horn.transpose(@change.apply(try symbol.parse(written)), @from, @to)
+  exact = @move(try symbol.parse(written))
   if @respell { respelling.respell(exact, guide) } else { exact }
+}
+
+// Moves a chord to the new key, and writes it for the player's horn, with its exact spelling.
+fn Part.move(self, chord: Symbol) -> Symbol {
+  claim result.body == chord.body and (result.bass is none) == (chord.bass is none)
+  claim @keeps_distance(result.root, chord.root)
+  claim if chord.bass is some(given) and result.bass is some(moved) {
+    @keeps_distance(moved, given)
+  }
+
+  moved = horn.transpose(@change.apply(chord), @from, @to)
+  proof same_distance(self, moved.root, chord.root)
+  if chord.bass is some(given) and moved.bass is some(low) {
+    proof same_distance(self, low, given)
+  }
+
+  moved
+}
+
+spec fn Part.keeps_distance(self, moved: Note, given: Note) -> Bool {
+  horn.steps_above(moved, @to, @change.to) == horn.steps_above(given, @from, @change.from)
+    and horn.keys_above(moved, @to, @change.to) == horn.keys_above(given, @from, @change.from)
+}
+
+proof fn same_distance(part: Part, moved: Note, given: Note) {
+  require moved.fifths - part.to.fifths - part.change.to.fifths
+    == given.fifths - part.from.fifths - part.change.from.fifths
+  claim part.keeps_distance(moved, given)
+
+  horn.distance_in_fifths(moved, part.to, part.change.to)
+  horn.distance_in_fifths(given, part.from, part.change.from)
 }
 
 // The player sounds a pitch as far from the new key as the given one was from the old. It's as many
 // letters from it too, unless they asked for respelling.
 spec fn Part.stands_for(self, arranged: Note, given: Note) -> Bool {
-  (old_steps, old_semitones) = horn.distance(given, @from, @change.from)
-  (steps, semitones) = horn.distance(arranged, @to, @change.to)
-  semitones == old_semitones
-    and if @respell { arranged.sharps().abs() <= 1 } else { steps == old_steps }
+  horn.keys_above(arranged, @to, @change.to) == horn.keys_above(given, @from, @change.from)
+    and if @respell { arranged.sharps().abs() <= 1 } else { @keeps_distance(arranged, given) }
 }
