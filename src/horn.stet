@@ -25,7 +25,11 @@ pub Horn is FromText {
 }
 
 // The note that sounds when this horn's player reads `written`.
-pub fn Horn.concert_note(self, written: Note) -> Note { written.moved(-@fifths) }
+pub fn Horn.concert_note(self, written: Note) -> Note {
+  claim sound_alike(written, self, result, :c)
+
+  written.moved(-@fifths)
+}
 
 pub fn transpose(chord: Symbol, from: Horn, to: Horn) -> Symbol {
   claim result.body == chord.body

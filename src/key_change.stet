@@ -4,6 +4,7 @@ import ./key { Key }
 import ./line
 import ./marks
 import ./note { Note }
+import ./pieces { Piece }
 import ./symbol { Symbol }
 
 // The old key's note and the new key's, both at concert pitch.
@@ -36,6 +37,18 @@ fn mode(of: Key) -> Str {
 
 // The change that takes a chart for the `from` horn to `new_key`. It never guesses the old key.
 pub fn find(chart: Str, from: Horn, new_key: Key) -> KeyChange {
+  claim succeeds
+    == (first_key(line.split(chart)) is some(word)
+      and key.named_by(word)?.is_minor == new_key.is_minor)
+
+  // The change starts from the very note that sounds when that horn reads the chart's key.
+  claim if succeeds {
+    first_key(line.split(chart)) is some(word)
+      and key.named_by(word) is some(old_key)
+      and horn.sound_alike(old_key.tonic, from, result.from, :c)
+      and result.to == new_key.tonic
+  }
+
   for index, text in line.split(chart) {
     word = line.read(text).pieces.first_where(piece => piece.is_key) else continue
     old_key = key.named_by(word) else fail Refusal.in_doubt(index + 1, marks.remove(word.text))
@@ -44,4 +57,9 @@ pub fn find(chart: Str, from: Horn, new_key: Key) -> KeyChange {
   }
 
   fail Refusal.no_key
+}
+
+spec fn first_key(lines: [Str]) -> Piece? {
+  text = try lines.first_where(text => line.read(text).pieces.any(piece => piece.is_key))
+  line.read(text).pieces.first_where(piece => piece.is_key)
 }

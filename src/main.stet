@@ -47,6 +47,20 @@ claim before Part.arrange(part, _, _) {
   }
 }
 
+// The key changes only on request, and then from the one that was found to the one that was asked
+// for.
+claim before Part.arrange(part, _, _) {
+  any cli.read<Options>(_, _, _, _, _) returned options {
+    if options.key is some(new_key) {
+      any key_change.find(_, from, asked) returned change {
+        from == options.from and asked == new_key and part.change == change
+      }
+    } else {
+      part.change == key_change.no_change
+    }
+  }
+}
+
 // What's written out is the symbol that was just arranged, in the style that was asked for.
 claim before marks.write(written, reading, style) {
   (last Part.arrange(_, given, _) returned arranged and given == written and arranged == reading)
@@ -54,6 +68,7 @@ claim before marks.write(written, reading, style) {
 }
 
 claim never uses horn.transpose except [Part.arrange]
+claim never uses key_change.KeyChange.apply except [Part.arrange]
 claim never uses respelling.respell except [Part.arrange]
 claim never uses symbol.Symbol.name except [marks.write]
 

@@ -28,6 +28,10 @@ pub fn Part.arrange(self, written: Str, guide: Guide = :own_notes) -> Symbol? {
     @stands_for(arranged, given)
   }
 
+  claim if symbol.parse(written) is some(given) {
+    result == if @respell { respelling.respell(@move(given), guide) } else { @move(given) }
+  }
+
   exact = @move(try symbol.parse(written))
   if @respell { respelling.respell(exact, guide) } else { exact }
 }
@@ -47,6 +51,12 @@ fn Part.move(self, chord: Symbol) -> Symbol {
   }
 
   moved
+}
+
+pub proof fn moving_back_restores(chord: Symbol, there: Part, back: Part) {
+  require back.from == there.to and back.to == there.from
+  require back.change.from == there.change.to and back.change.to == there.change.from
+  claim back.move(there.move(chord)) == chord
 }
 
 spec fn Part.keeps_distance(self, moved: Note, given: Note) -> Bool {
