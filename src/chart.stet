@@ -161,6 +161,13 @@ fn guide_for(word: Piece, home: Key?) -> Guide {
 
 // The key that this word names, as it's written in a respelled part, unless it's in doubt.
 fn written_key(word: Piece, part: Part) -> Key? {
+  claim (result is not none) == (part.respell and key.named_by(word) is not none)
+  claim if result is some(home) {
+    respelling.is_plain(home.tonic)
+      and home.tonic == part.arrange(marks.remove(word.text), guide_for(word, none))?.root
+      and home.is_minor == key.named_by(word)?.is_minor
+  }
+
   if not part.respell { return none }
   named = try key.named_by(word)
   arranged = try part.arrange(marks.remove(word.text), guide_for(word, none))

@@ -24,8 +24,21 @@ pub Key is FromText {
 
 // A scale is seven notes in a row of fifths. C major runs from F to B, and C minor from Ab to D.
 pub fn Key.has_pitch(self, sounded: Note) -> Bool {
+  claim result == @has_semitones((note.piano_key(sounded) - note.piano_key(@tonic)).floor_mod(12))
+
+  proof note.a_fifth_is_seven_keys(sounded)
+  proof note.a_fifth_is_seven_keys(@tonic)
   flattest = @tonic.moved(if @is_minor { -4 } else { -1 })
   (sounded.fifths - flattest.fifths).floor_mod(note.fifths_per_circle) < 7
+}
+
+// Whether the scale has the note that's this many piano keys above its first.
+pub spec fn Key.has_semitones(self, semitones: Int) -> Bool {
+  if @is_minor {
+    semitones is 0 | 2 | 3 | 5 | 7 | 8 | 10
+  } else {
+    semitones is 0 | 2 | 4 | 5 | 7 | 9 | 11
+  }
 }
 
 // The key that this word of a chart names, as it's written there, or none if it's in doubt.

@@ -32,6 +32,13 @@ pub fn respell(chord: Symbol, guide: Guide = :own_notes) -> Symbol {
     piano_key(after) == piano_key(before) and after.sharps().abs() <= 1
   }
 
+  claim match guide {
+    :own_notes => result.root == easiest_root(chord.root, tones_of(chord))
+    :minor_chord => result.root == easiest_root(chord.root, minor_triad)
+    :in_key(home) =>
+      result.root == (root_in(home, chord) else easiest_root(chord.root, tones_of(chord)))
+  }
+
   counted = if guide is :minor_chord { minor_triad } else { tones_of(chord) }
   by_key = if guide is :in_key(home) { root_in(home, chord) } else { none }
   root = by_key else easiest_root(chord.root, counted)
@@ -52,13 +59,46 @@ fn easiest_root(written: Note, tones: [Tone]) -> Note {
 
 // The name that a key gives the chord's root. It has no say about a black key a tritone away.
 fn root_in(home: Key, chord: Symbol) -> Note? {
+  claim if result is some(name) { piano_key(name) == piano_key(chord.root) and is_plain(name) }
+  claim if is_plain(home.tonic) { is_named_in(home, chord, result) }
+
   (near, far) = plain_names(chord.root)
+  proof note.a_fifth_is_seven_keys(near)
+  proof note.a_fifth_is_seven_keys(home.tonic)
+  proof note.a_fifth_is_four_steps(near)
+  proof note.a_fifth_is_four_steps(far)
+  proof note.a_fifth_is_four_steps(home.tonic)
   if near == far { return near }
   if is_diminished(chord) and not home.has_pitch(near) {
     return if near.fifths > far.fifths { near } else { far }
   }
 
   [near, far].first_where(name => (name.fifths - home.tonic.fifths).abs() < fifths_per_tritone)
+}
+
+// The four rules for a root in a key, by letters and piano keys, and not by fifths.
+spec fn is_named_in(home: Key, chord: Symbol, root: Note?) -> Bool {
+  semitones = (piano_key(chord.root) - piano_key(home.tonic)).floor_mod(12)
+  if piano_key(chord.root) is not 1 | 3 | 6 | 8 | 10 { return root?.sharps() == 0 }
+  if chord.body is :playable(stack)
+      and stack.tones.has(:minor_third)
+      and stack.tones.has(:flat_fifth)
+      and not home.has_semitones(semitones) {
+    return root?.sharps() == 1
+  }
+
+  if semitones == 6 { return root is none }
+  steps = match semitones {
+    0 => 0
+    1 | 2 => 1
+    3 | 4 => 2
+    5 => 3
+    7 => 4
+    8 | 9 => 5
+    else => 6
+  }
+
+  root is some(name) and note.is_above(name, home.tonic, steps, semitones)
 }
 
 fn is_diminished(chord: Symbol) -> Bool {
