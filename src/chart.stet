@@ -12,10 +12,33 @@ import ./sections
 
 // Lists each symbol once for each name that it gets, in the order in which they first appear.
 pub fn list_notes(chart: Str, part: Part) -> Report {
-  var warnings = Report {}, entries = Set<Entry>(), home: Key? = none
+  var warnings = Report {}
+  entries = find_entries(chart, part, edit warnings)
+  Report { ..listing.list_distinct(entries.keys(), part), messages: warnings.messages }
+}
+
+fn find_entries(chart: Str, part: Part, edit warnings: Report) -> Set<Entry> {
+  // These are just the chords that `rewrite` arranges, each by the key that it has there.
+  claim every entry: Entry {
+    result.has(entry) == is_in_lines(entry, line.split(chart), part)
+  }
+
+  var entries = Set<Entry>(), home: Key? = none
   for index, text in line.split(chart) {
-    found = read_line(text, index + 1, edit warnings)
-    for piece in found.pieces {
+    invariant home == key_after_lines(line.split(chart)[..index], part)
+    invariant every entry: Entry {
+      entries.has(entry) == is_in_lines(entry, line.split(chart)[..index], part)
+    }
+
+    spec start = home
+    spec above = entries
+    found = read_line(text, index + 1, edit warnings).pieces
+    for at, piece in found {
+      invariant home == key_after(found[..at], part, start)
+      invariant every entry: Entry {
+        entries.has(entry) == (above.has(entry) or is_in(entry, found[..at], part, start))
+      }
+
       if piece.is_key { home = written_key(piece, part) }
       if piece.kind == :word and not piece.is_key {
         entries.add(Entry { written: marks.remove(piece.text), guide: guide_for(piece, home) })
@@ -25,7 +48,24 @@ pub fn list_notes(chart: Str, part: Part) -> Report {
     }
   }
 
-  Report { ..listing.list_distinct(entries.keys(), part), messages: warnings.messages }
+  entries
+}
+
+spec fn is_in_lines(entry: Entry, lines: [Str], part: Part) -> Bool {
+  last = lines.last() else return false
+  above = lines[..lines.size - 1]
+  is_in_lines(entry, above, part)
+    or is_in(entry, line.read(last).pieces, part, key_after_lines(above, part))
+}
+
+spec fn is_in(entry: Entry, found: [Piece], part: Part, start: Key?) -> Bool {
+  last = found.last() else return false
+  before = found[..found.size - 1]
+  is_in(entry, before, part, start)
+    or (last.kind == :word
+      and not last.is_key
+      and entry.written == marks.remove(last.text)
+      and entry.guide == guide_for(last, key_after(before, part, start)))
 }
 
 // Rewrites the chart for one player, changing only its chords and the padding before bar lines.

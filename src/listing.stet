@@ -38,6 +38,7 @@ pub fn list_distinct(entries: [Entry], part: Part) -> Report {
 
 fn describe(written: Str, guide: Guide, part: Part) -> Row {
   claim result.is_marked == marks.is_needed(written)
+  claim result.name == marks.write(written, part.arrange(written, guide), part.style).text
 
   reading = part.arrange(written, guide)
   marked = marks.write(written, reading, part.style)
