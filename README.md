@@ -1,7 +1,7 @@
 # Brass Band Chord Symbols
 
 `chords` spells out chord symbols written in mixed styles, and rewrites a chart in one style for
-instruments pitched in C, B-flat or E-flat.
+instruments pitched in C, B-flat or E-flat. It can move a tune to another key too.
 
 Build it with `stet release -o out/chords`, and put `out` on your PATH.
 
@@ -28,21 +28,26 @@ Build it with `stet release -o out/chords`, and put `out` on your PATH.
     Eo7  C#°7  C# E G Bb
     F#7  Eb7   Eb G Bb Db
 
+    $ printf 'Key: Bb\n| Bb7 | Eb7 Eo7 | Bb/F G7 |\n' | chords chart --key E --to Eb --respell
+    Key: Db
+    | Db7 | Gb7 Gdim7 | Db/Ab Bb7 |
+
 `spell` takes symbols. `chart` and `notes` take a chart, from a file or standard input. All three
-have these options:
+have these options, except that `spell` has no `--key`:
 
 | Option | What it does |
 |-|-|
 | `--to C`, `Bb` or `Eb` | Writes for that horn: `Bb` for trumpet, clarinet and tenor sax, `Eb` for alto and baritone sax. The default is `C`, concert pitch. |
 | `--from C`, `Bb` or `Eb` | Says which horn the input was written for. The default is `C`. |
+| `--key KEY` | Moves the tune to that key, at concert pitch. KEY is a letter from `A` to `G`, at most one `#` or `b`, and `m` if it's minor, as in `Eb` or `F#m`. |
 | `--style standard` or `jazz` | Writes `Cm7 Cmaj7 Cm7b5 Cdim7 Caug`, the default, or `C-7 CΔ7 Cø7 C°7 C+`. |
-| `--respell` | Uses easier names, such as `Eb7` for `D#7`. These may not transpose back exactly. |
+| `--respell` | Uses easier names, such as `Eb7` for `D#7`, chosen to suit the key if the chart names one. These may not transpose back exactly. |
 
 A contradictory symbol is transposed and marked `<!>`. One that can't be read is marked `<?>` and is
 **not transposed**. `chart` gives the line and the reason on standard error.
 
-The exit code is 0 if all is well, 1 if anything was marked, 2 for a wrong command line or a chart
-that can't be read as UTF-8, and 3 if the output couldn't be written.
+The exit code is 0 if all is well, 1 if anything was marked, 2 for a wrong command line, a chart
+that can't be read as UTF-8 or a key that can't be changed, and 3 if the output couldn't be written.
 
 ## Symbols
 
@@ -71,9 +76,17 @@ finer points.
 a line, or `Key:` anywhere on a line with no bar line, as in `Tempo: 120  Key: Bb`. What stands before
 `Key:` is judged as a line by itself. Square brackets and lines that are kept whole name no key.
 
-**Sections.** Four places hold section names: `[square brackets]`, a one-word label that starts a line,
-such as `Intro:`, the word after `D.S. to`, `D.C. to` or either with `letter`, and a line labeled
-`Form:` that has no bar line. Nothing in them is transposed or restyled.
+**A new key.** `--key` moves every chord, bass note and key by the interval from the chart's first key
+to the new one. It never guesses. It prints nothing and says why if the chart names no key, if the
+first is in doubt, as `Key: E flat` is, or if just one of the two keys is minor.
+
+**Respelling by key.** With `--respell`, chords are named from the last key before them, as it's
+written in the part. So E has `G#7`, B-flat has `Gb7`, and C has `C#dim7`. `notes` gives a symbol a
+row for each name that it gets.
+
+**Sections.** Four places hold section names: `[square brackets]`, a one-word label that starts a
+line, such as `Intro:`, the word after `D.S. to` or `D.C. to`, passing over `letter`, and a line
+labeled `Form:` that has no bar line. Nothing in them is transposed or restyled.
 
 - A letter from `A` to `G`, alone or with a digit from 1 to 4, is a section name, and gets no mark.
   It's marked only if a letter comes straight after its closing bracket, as in `[F<?>]saints`.
@@ -104,24 +117,40 @@ styles. Unusual ways to write an altered tone have to be read as that tone, or e
 **Spelling and transposing (1, 2, 3).** Proved, for a symbol that has been read:
 
 - Each note has the letter and the pitch that its interval from the root calls for.
-- After transposing, every note and the bass sound the same at concert pitch as they did before.
+- After transposing for a horn, every note and the bass sound the same at concert pitch as before.
 - Transposing and then transposing back gives the same chord, with the same spelling.
 
 Only tested: writing notes and symbols as text, and so the round trip through a written chart.
 Generated charts are transposed there and back.
 
-**Styles and respelling (4).** Proved: respelling keeps the pitch of the root and the bass, and what's
-stacked on the root. It gives a root on a white key its natural name, and leaves neither the root nor
-the bass with a double accidental.
+**A new key (11, 12, 14).** Proved:
 
-Only tested: which of a black key's names it picks, how it spells the bass, and that a style keeps a
-chord's notes. All 77,760 possible stacks of tones are written in both styles and read back.
+- The root and the bass of a symbol that has been read sound as many semitones from the new key as
+  they did from the old, for every horn. Without respelling, they're as many letters from it too.
+- Without respelling, the opposite change gives the same chord back, with the same spelling.
+- The old key is the first word that was taken as a key, read for the `--from` horn. The change is
+  refused just when there's none, or it was found to be in doubt, or just one of the keys is minor.
+
+Only tested: which words are keys, which note each names, whether it's minor or in doubt, and the
+round trip through a written chart.
+
+**Styles and respelling (4, 13).** Proved: respelling keeps the pitch of the root and the bass, and
+what's stacked on the root. It gives a root on a white key its natural name, and leaves neither the
+root nor the bass with a double accidental. In a key, it names the root by the four rules in
+NOTES.md. `chart` and `notes` find the same key for each chord, which is the last one before it.
+
+Only tested: passing that key on to the rules, respelling a key by itself, which of a black key's
+names it picks where no key decides, how it spells the bass, and that the rows of `notes` show the
+names that `chart` writes. That a style keeps a chord's notes is only tested too: all 77,760 possible
+stacks of tones are written in both styles and read back.
 
 **Options.** Proved: in all three commands, any symbol that's rewritten follows the `--from`, `--to`,
-`--style` and `--respell` that were read from the command line. It's respelled only on request.
+`--key`, `--style` and `--respell` that were read from the command line. It's respelled, or moved to
+another key, only on request.
 
 Only tested: reading the command line, passing on the right command's report, and the rows that
-`spell` and `notes` print. Each command is run with every combination of options.
+`spell` and `notes` print. Each command is run with every combination of horns, style and respelling,
+and `--key` with some of them.
 
 **Marks (6).** Proved: a contradictory symbol is written with `<!>`, an unreadable one is written as
 it was with `<?>`, and a playable one gets no mark. `chart` and `spell` report marks just when some
