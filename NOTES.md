@@ -2,9 +2,13 @@
 
 ## Open questions about the spec
 
-- **Should `Key: B (minor)` be respelled as `Key: B minor` is?** Both are minor keys, but each key
-  has to keep the name that `--respell` gave it before. So the trumpet gets `Db (minor)` for one, and
-  `C# minor` for the other. `Key: B minor.` is like the first.
+- **Should a chord inside a cue get a warning?** A cue is copied as text, so the `F7` of
+  `(2nd time F7)` stays in the old key, with no mark. In square brackets it's still marked, as in
+  `[Solo (on F7<?>)]`, since rule 8 outranks the rule for cues.
+- **Should a cue that changes a key's meaning be marked?** It isn't, so `Key: Bb (concert) | Bb |`
+  gives the trumpet `Key: C (concert) | C |`. That key is in doubt, so `--key` refuses it (rule 14).
+- **Should `Key: B M` be respelled as `Key: B major` is?** It's major, but the trumpet gets `C# M`,
+  and not `Db M`.
 
 ## Rules that must always hold
 
@@ -25,6 +29,8 @@
 12. Moving a chart to another key and back restores every chord, unless I asked for respelling.
 13. With the same options, `notes` and `chart` give each chord the same name.
 14. The old key is never guessed.
+15. A cue hides none of the chords before or after it.
+16. Round brackets or a full stop on the word for minor never change the name that its key gets.
 
 ## Other rules
 
@@ -60,7 +66,9 @@ Keys:
   word may be in round brackets or end a sentence, and capitals don't matter, except that `M` is
   major. Any other key is major.
 - A key is in doubt if it's marked, or if a word after it is marked for changing its meaning, as in
-  `Key: E flat` or `Key: E b`. A word after a bar line isn't about the key.
+  `Key: E flat` or `Key: E b`. Such a word counts in a cue too, though it gets no mark there. A word
+  after a bar line isn't about the key.
+- A key that's inside a cue, as in `Key: (f minor) | Fm |`, is in doubt, and gets no mark.
 - `--key` takes a key at concert pitch: a capital from `A` to `G`, at most one `#` or `b`, and `m` if
   it's minor. Anything else is a wrong command line, and so is `--key` with `spell`.
 - The old key is the first that the chart names, read for the `--from` horn. Every chord, bass note
@@ -74,7 +82,8 @@ Respelling:
   or is given to `spell`. Then a white key gets its natural name. A black key gets the name that
   gives the chord fewer accidentals, and a tie keeps the nearer name. In a contradictory chord only
   the root counts.
-- The `B` of `Key: B minor` is respelled as the root of `Bm` would be.
+- A key that's minor because of the word after it, as in `Key: B minor`, `Key: B (minor)` and
+  `Key: B minor.`, is respelled as the root of `Bm` would be.
 - Any other chord is named from the last key before it, as that key is written in the part, by the
   first of these that fits:
   1. A root on a white key gets its natural name.
@@ -88,8 +97,13 @@ Respelling:
 
 Charts:
 
-- A chart is plain text, with chords between spaces or bar lines. Outside the four places that hold
-  section names, a bare letter is a chord.
+- A chart is plain text, with chords between spaces or bar lines. Outside cues and the four places
+  that hold section names, a bare letter is a chord.
+- A cue may hold a colon, but no round or square bracket. It may come straight after any bar line,
+  including `|:` and `|]`.
+- The words around a cue are read as they would be if it were no cue. So `(minor)` still makes a key
+  minor, and in `| D.S. to (intro) A |` the jump leads to the intro, and `A` is a chord.
+- Every `<?>` and `<!>` in a cue is dropped, wherever it stands, except on a chord in square brackets.
 - A line with no bar line is prose if most of its words are no kind of chord, and the rest could only
   be three-note chords, as "A" and "Go" could. Such a possible chord gets a warning, but no mark, and
   doesn't change the exit code.
