@@ -224,6 +224,27 @@ test "a minor key is respelled as a minor key" {
     == "Key: C# minor\n| C#m |"
 }
 
+test "brackets or a full stop on the word for minor never change the name that its key gets" {
+  (before, after) = each(("(", ")"), ("", "."), ("(", ".)"), ("(", ")."), ("( ", " )"))
+  part = Part { to: each(Horn.all), respell: true }
+  rest = each("\n", " | ") + "Ab7 F#7 Ebdim"
+  for word in ["minor", "Minor", "MIN", "mi", "m"] {
+    for letter in "ABCDEFG".chars {
+      for root in ["{letter}b", "{letter}", "{letter}#"] {
+        bare = rewrite("Key: {root} {word}{rest}", part).output.replace("<?>", "")
+        dressed = before + word + after
+        expect rewrite("Key: {root} {dressed}{rest}", part).output.replace("<?>", "")
+          == bare.replace(" {word}", " {dressed}")
+      }
+    }
+  }
+}
+
+test "a major key is respelled as a major chord is, unless a bare M follows it" {
+  expect rewrite("Key: B (major)\nKey: B (M)\nKey: B M", Part { to: :b_flat, respell: true }).output
+    == "Key: Db (major)\nKey: Db (M)\nKey: C# M"
+}
+
 fn respelled(chart: Str) -> Text { rewrite(chart, Part { respell: true }).output }
 
 test "a key guides the chords after it, up to the next key, even within a line" {

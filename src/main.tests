@@ -286,6 +286,14 @@ test "chords are respelled by the key before them" with scenarios {
   })
 }
 
+test "a key that a word makes minor is named as minor, and its chords follow it" with scenarios {
+  input = "Key: B (minor)\n| Bm | Em F#7 |\nKey: F# minor.\n| F#m7 C#7b9 |\n"
+  stdout = "Key: C# (minor)\n| C#m | F#m G#7 |\nKey: G# minor.\n| G#m7 D#7b9 |\n"
+  with_tool(() => {
+    expect run_command("chart --to Bb --respell", input: input) == CommandResult { stdout }
+  })
+}
+
 test "a new key is respelled for the horn, and its chords follow it" with scenarios {
   input = "Key: Bb\n| Bb7 | Eb7 Eo7 | Bb/F G7 | Cm7 F7 |\n"
   with_tool(() => {

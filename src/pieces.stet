@@ -13,7 +13,7 @@ pub data Piece {
   text: Str,
   is_key: Bool = false,  // whether it's the Bb of "Key: Bb", which is transposed but not played
   is_called_minor: Bool = false,  // whether it's the B of "Key: B minor" or "Key: B (minor)"
-  is_spelled_as_minor: Bool = false,  // whether it's respelled as Bm is, which takes a bare "minor"
+  is_spelled_as_minor: Bool = false,  // whether it's respelled as Bm is
   is_changed: Bool = false,  // whether it's the E of "Key: E flat"
   is_before_letter: Bool = false,  // whether it's in brackets that run into a word, as in [F]saints
 }
