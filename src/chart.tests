@@ -77,6 +77,40 @@ test "a jump's word with an unclosed bracket is marked, so that it can't swallow
   expect for_trumpet("| D.S. to A( C7(b9) ) |").output == "| D.S. to A(<?> D7b9 ) |"
 }
 
+test "a cue is copied, whatever its words are" {
+  cue = each("(2nd time F-7)", "(b9)", "(on  C9b9,\tH7)", "(then D.S. to Bb)", "(très doux: <p>)")
+  expect for_trumpet("| F {cue} C |") == Report { output: "| G {cue} D |" }
+  expect list_notes("| F {cue} C |", Part {}) == list_notes("| F C |", Part {})
+}
+
+test "a cue loses every mark in one run" {
+  marked = each("don't<?>, C9b9<!>", "don't<?><?>, C9b9", "don<?>'t,<?> <<?>!>C9b9")
+  expect for_trumpet("| ({marked}) |") == Report { output: "| (don't, C9b9) |" }
+}
+
+test "bar lines still line up when a cue loses its marks" {
+  expect for_trumpet("| F (break<?>) | C |\n| Bb           | C |").output
+    == "| G (break) | D |\n| C         | D |"
+}
+
+test "a chord in square brackets is marked even in a cue" {
+  chart = "| [Solo (on Gm7<?>, don't rush)] "
+  report = for_trumpet(each(chart.replace("<?>", ""), chart.replace("'t", "'t<?>")) + "F |")
+  expect report.output == "{chart}G |" and report.has_marks and report.messages.size == 1
+  expect for_trumpet("| [ (like A)]Go |") == Report { output: "| [ (like A)]Adim |" }
+}
+
+test "a cue after a jump or a key's label doesn't hide the next chord" {
+  start = each("| D.S. to (intro)", "| D.C. to (letter A)", "| (then D.S. to)", "Key: (slow)")
+  expect for_trumpet("{start} A |") == Report { output: "{start} B |" }
+  expect list_notes("{start} A |", Part {}) == Report { output: "A  A  A C# E\n" }
+}
+
+test "a cue after a key gets no mark" {
+  cue = each("(min)", "(minor.)", "(concert)")
+  expect for_trumpet("Key: F {cue} | C7 |") == Report { output: "Key: G {cue} | D7 |" }
+}
+
 test "a possible chord in prose gets a warning and no mark" {
   expect for_trumpet("A Closer Walk") == Report {
     output: "A Closer Walk",

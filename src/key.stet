@@ -45,6 +45,8 @@ pub spec fn Key.has_semitones(self, semitones: Int) -> Bool {
 pub fn named_by(word: Piece) -> Key? {
   chord = try symbol.parse(marks.remove(word.text))
   :playable(stack) = chord.body else return none
-  if word.is_changed { return none }
+
+  // A key inside a cue is never transposed, so it may not be the key of the chords around it.
+  if word.is_changed or word.kind == :cue { return none }
   Key { tonic: chord.root, is_minor: stack.has(:minor_third) or word.is_called_minor }
 }

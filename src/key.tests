@@ -45,6 +45,10 @@ test "a key is in doubt if a word after it is marked for changing its meaning" {
   expect keys_in("Key: E {word}" + each("", " | E |")) == "?"
 }
 
+test "a key inside a cue is in doubt" {
+  expect keys_in("Key: " + each("(f minor)", "(concert) Bb", "(to F)", "(1. F)") + " | F |") == "?"
+}
+
 test "a word that's marked for another reason, or not at all, leaves the key sure" {
   end = each("H7", "[F7]", "[flat out]", "| B flat |", "b side of the record", "D.S. to flat")
   expect keys_in("Key: E {end}") == "E"

@@ -4,6 +4,7 @@
 // was.
 import scan
 import unicode
+import ./cues
 import ./marks
 import ./pieces { Piece }
 import ./symbol
@@ -48,7 +49,12 @@ pub fn read(text: Str) -> Line {
   if is_kept_whole(text) { return Line { pieces: [Piece { kind: :other, text }] } }
 
   all = pieces.split(text)
-  if has_bar(all) { return judge(all) }
+  if has_bar(all) {
+    // Cues come last, so that the "(minor)" or "(flat)" after a key still has its say.
+    var line = judge(all)
+    cues.keep(edit line.pieces)
+    return line
+  }
 
   // What stands before a "Key:" is judged as a line by itself.
   var line = Line { pieces: [] }, start = 0

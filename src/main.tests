@@ -175,6 +175,62 @@ test "a chord in a form or after a jump keeps its one mark on the way back" with
   })
 }
 
+test "chart copies a cue, and notes gives it no rows" with scenarios {
+  input = "| F7 (break) | (stop time, 2 bars) Bb-7 |(horns out) C7 |\n"
+  with_tool(() => {
+    expect run_command("chart --to Bb", input: input)
+      == CommandResult { stdout: "| G7 (break) | (stop time, 2 bars) Cm7 |(horns out) D7 |\n" }
+    expect run_command("notes --to Eb", input: "| F7 (break) | (tuba only) Bb |\n")
+      == CommandResult { stdout: "F7  D7  D F# A C\nBb  G   G B D\n" }
+  })
+}
+
+test "cues may stand outside the bars, which still line up in a new key" with scenarios {
+  input = """
+    Key: F
+    (drums only) | N.C. |
+
+    |: F (break) | Bb7 |
+    |  C7        | F7  | (3 times)
+
+    """
+  stdout = """
+    Key: Bb
+    (drums only) | N.C. |
+
+    |: Bb (break) | Eb7 |
+    |  F7         | Bb7 | (3 times)
+
+    """
+  with_tool(() => {
+    expect run_command("chart --key Ab --to Bb", input: input) == CommandResult { stdout }
+  })
+}
+
+test "a cue loses the marks of an earlier run" with scenarios {
+  input = "| G7 (break<?>) | C (2nd<?> time<?> only<?>) |\n"
+  with_tool(() => {
+    expect run_command("chart --from Bb", input: input)
+      == CommandResult { stdout: "| F7 (break) | Bb (2nd time only) |\n" }
+  })
+}
+
+test "other round brackets hold chords" with scenarios {
+  (input, stdout, word) = each(
+    (
+      "| (F7) | (Gm7 C7) | F (Break) | F7(break) | C (hold | it) | H7 (softly) |\n",
+      "| (G7) | (Am7 D7) | G (Break<?>) | F7(break)<?> | D (hold<?> | it<?>) | H7<?> (softly) |\n",
+      "Break",
+    ),
+    ("F7 (break)\n(drums only)\n", "G7 (break<?>)\n(drums only)\n", "break"),
+  )
+
+  with_tool(() => {
+    ran = run_command("chart --to Bb", input: input)
+    expect ran.stdout == stdout and ran.exit_code == 1 and ran.stderr.contains(word)
+  })
+}
+
 test "the key is transposed wherever a line names it" with scenarios {
   kept = "Key of my heart\nTitle: Second Line  Key: F\n"
   input = "Key of Bb\nTempo: 120  Key: G minor\nKey:Eb\nForm: A B  KEY: F\n{kept}"
@@ -244,6 +300,8 @@ test "the old key is never guessed" with scenarios {
     ("G", "Key: Cm\n| Cm | G7 |\n", "the chart's key, Cm, is minor, but G is major"),
     ("Gm", "| H7 |\nKey: C\n", "the chart's key, C, is major, but Gm is minor"),
     ("F", "Key: E flat\n| Eb | Bb7 |\nKey: F\n| F |\n", "the key \"E\" on line 1 is in doubt"),
+    ("F", "Key: E (flat) | Eb |\n", "the key \"E\" on line 1 is in doubt"),
+    ("F", "Key: (e flat) | Eb |\nKey: G\n", "the key \"e\" on line 1 is in doubt"),
   )
 
   with_tool(() => {

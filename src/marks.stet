@@ -46,3 +46,14 @@ pub fn write_doubtful(written: Str) -> Marked {
 pub fn remove(word: Str) -> Str {
   word.strip_suffix(contradictory_mark) else word.strip_suffix(unreadable_mark) else word
 }
+
+// Drops every mark, wherever it stands, so that another run finds none left to drop.
+pub fn remove_all(text: Str) -> Text {
+  var bare = ""
+  for c in text.chars {
+    bare.push_char(c)
+    bare.truncate(remove(bare).size)
+  }
+
+  bare
+}

@@ -6,6 +6,7 @@ pub type Kind =
   | bar
   | word
   | name  // a word that stands where a section's name could, and so is never transposed
+  | cue   // part of the text in a cue's round brackets, which is copied
   | other
 
 pub data Piece {
@@ -15,6 +16,7 @@ pub data Piece {
   is_called_minor: Bool = false,  // whether it's the B of "Key: B minor" or "Key: B (minor)"
   is_spelled_as_minor: Bool = false,  // whether it's respelled as Bm is
   is_changed: Bool = false,  // whether it's the E of "Key: E flat"
+  is_in_square_brackets: Bool = false,  // whether it's a word there, as the A of [A] is
   is_before_letter: Bool = false,  // whether it's in brackets that run into a word, as in [F]saints
 }
 
@@ -59,7 +61,12 @@ fn find_bracketed(edit all: List<Piece>) {
 
     for edit piece in all[start..end] {
       if piece.kind == :word {
-        piece = Piece { kind: :name, text: piece.text, is_before_letter }
+        piece = Piece {
+          kind: :name,
+          text: piece.text,
+          is_in_square_brackets: true,
+          is_before_letter,
+        }
       }
     }
   }

@@ -49,7 +49,7 @@ fn is_chord(word: Str) -> Bool {
 }
 
 // "Gm7." and "Bb-Eb" aren't symbols, but they hold chords. "Co-writer" and "Dom's" don't.
-fn holds_chord(word: Str) -> Bool {
+pub fn holds_chord(word: Str) -> Bool {
   is_chord(word)
     or is_chord(word.trim_end_chars(line.full_stops))
     or unicode.split_where(word, c => is_separator(c)).any(part => {

@@ -101,9 +101,10 @@ fn Song.mark(edit self, word: Str) {
   @has_marks = true
 }
 
-fn Song.add_name(edit self, edit rng: Rng) {
+fn Song.add_name(edit self, edit rng: Rng, is_cue_open: Bool = false) {
   if rng.below(4) == 0 {
-    @mark(one_of(chords_as_names, edit rng))
+    chord = one_of(chords_as_names, edit rng)
+    if is_cue_open and not chord.has('(') { @keep(chord) } else { @mark(chord) }
   } else {
     @keep(one_of(names, edit rng))
   }
@@ -124,10 +125,12 @@ fn Song.add_brackets(edit self, edit rng: Rng) {
   @keep(one_of(["]", "]", " ]", "///]", " solo]"], edit rng))
 }
 
-fn Song.add_jump(edit self, edit rng: Rng) {
+fn Song.add_jump(edit self, edit rng: Rng, has_bars: Bool) {
   is_optional = rng.below(4) == 0
   if is_optional { @keep("(") }
-  @keep(one_of(["D.S.", "D.C.", "d.s."], edit rng) + one_of(gaps, edit rng))
+  jump = one_of(["D.S.", "D.C.", "d.s."], edit rng)
+  is_cue_open = has_bars and is_optional and jump == "d.s."
+  @keep(jump + one_of(gaps, edit rng))
   @keep(one_of(["to", "To"], edit rng) + one_of(gaps, edit rng))
   if rng.below(4) == 0 {
     @keep(one_of(["letter", "Letter"], edit rng) + one_of(gaps, edit rng))
@@ -136,7 +139,7 @@ fn Song.add_jump(edit self, edit rng: Rng) {
   match rng.below(6) {
     0 => @keep("Coda")
     1 => @add_brackets(edit rng)
-    else => @add_name(edit rng)
+    else => @add_name(edit rng, is_cue_open)
   }
 
   if is_optional { @keep(")") }
@@ -164,7 +167,7 @@ fn Song.add_key(edit self, edit rng: Rng) {
   match rng.below(10) {
     0 => @add_prose(edit rng)
     1 => @add_form(edit rng)
-    2 => @add_beats(edit rng)
+    2 => @add_beats(edit rng, has_bars: false)
     3 => @add_label(edit rng)
     4 => @add_key(edit rng)
     else => {
@@ -199,20 +202,20 @@ fn Song.add_music(edit self, edit rng: Rng) {
   for _ in 0..bar_count {
     @keep(one_of(bars, edit rng))
     if rng.below(4) > 0 { @keep(one_of(gaps, edit rng)) }
-    @add_beats(edit rng)
+    @add_beats(edit rng, has_bars: true)
     if rng.below(4) > 0 { @keep(one_of(gaps, edit rng)) }
   }
 
-  if bar_count == 0 { @add_beats(edit rng) } else { @keep(one_of(bars, edit rng)) }
+  if bar_count == 0 { @add_beats(edit rng, has_bars: false) } else { @keep(one_of(bars, edit rng)) }
 }
 
-fn Song.add_beats(edit self, edit rng: Rng) {
+fn Song.add_beats(edit self, edit rng: Rng, has_bars: Bool) {
   for at in 0..1 + rng.below(3) {
     if at > 0 { @keep(one_of(gaps, edit rng)) }
     match rng.below(10) {
       0..=2 => @keep(one_of(signs, edit rng))
       3 => @add_brackets(edit rng)
-      4 => @add_jump(edit rng)
+      4 => @add_jump(edit rng, has_bars)
       else => @add_symbol(edit rng)
     }
   }
