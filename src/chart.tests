@@ -560,6 +560,18 @@ test "so it does for many more short charts" {
   }
 }
 
+test "so it does around cues, and what could almost be cues" {
+  var rng = random.new(1)
+  for _ in 0..20_000 {
+    var chart = ""
+    for end in [one_of([" (a", "(2", " (to ", " [ (on "], edit rng), ")", "] |"] {
+      chart.add(chart_from(List.filled_by(rng.below(4), _ => u8(rng.below(256)))) + end)
+    }
+
+    expect_round_trip(chart, :c, :e_flat, :jazz)
+  }
+}
+
 test "any text survives the round trip" (chart: Text) {
   expect_round_trip(chart, :e_flat, :b_flat, :jazz)
 }

@@ -46,6 +46,9 @@ const chords_as_names: List<Text> = [
   "Bb", "Bb2", "Am", "A5", "Co", "C7", "F-7", "B♭Δ", "D/F#", "C9b9", "G7(b9, #11)", "Bb-Eb", "Gm7.",
 ]
 
+// What a cue begins with. Any name, chord or sign with no brackets may follow.
+const cue_starts: List<Text> = ["break", "a", "zydeco", "2nd", "0", "9", "1.", "b9", "don't"]
+
 const bars: List<Text> = ["|", "|", "|", "||", "|:", ":|", ":|:", "||:", ":||", "|]"]
 const gaps: List<Text> = [" ", " ", " ", "  ", "     ", "\t", "\u{a0}"]
 const endings: List<Text> = ["\n", "\n", "\r\n", "  \n"]
@@ -145,6 +148,18 @@ fn Song.add_jump(edit self, edit rng: Rng, has_bars: Bool) {
   if is_optional { @keep(")") }
 }
 
+fn Song.add_cue(edit self, edit rng: Rng) {
+  @keep("(" + one_of(cue_starts, edit rng))
+  for _ in 0..rng.below(3) {
+    word = one_of(names + chords_as_names + signs, edit rng)
+    if word.has('(') or word.has('[') { continue }
+    @change(one_of(["", "", "<?>", "<!>"], edit rng), "")
+    @keep(one_of(gaps + [", ", ": "], edit rng) + word)
+  }
+
+  @change(one_of([")", "<?>)"], edit rng), ")")
+}
+
 fn Song.add_form(edit self, edit rng: Rng) {
   @keep(one_of(["Form:", "  FORM:"], edit rng))
   for _ in 0..rng.below(5) {
@@ -196,6 +211,7 @@ fn Song.add_music(edit self, edit rng: Rng) {
   match rng.below(8) {
     0 | 1 => @add_label(edit rng)
     2 if bar_count > 0 => @keep("Form: ")
+    3 if bar_count > 0 => @add_cue(edit rng)
     else => {}
   }
 
@@ -216,6 +232,7 @@ fn Song.add_beats(edit self, edit rng: Rng, has_bars: Bool) {
       0..=2 => @keep(one_of(signs, edit rng))
       3 => @add_brackets(edit rng)
       4 => @add_jump(edit rng, has_bars)
+      5 if has_bars => @add_cue(edit rng)
       else => @add_symbol(edit rng)
     }
   }

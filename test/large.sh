@@ -35,6 +35,15 @@ expect_exit_after 0 ']'
 expect_exit_after 0 ' D.S. to A'
 expect_exit_after 0 ' D.S. to letter A'
 expect_exit_after 1 '[F7]'
+expect_exit_after 0 ' (break)'
+expect_exit_after 1 ' (break'
+expect_exit_after 1 '[ (on F7)]'
+
+# A cue may have any number of words, and a word any number of marks.
+{ printf '| C7 ('; repeat 'stop<?> ' 200000; repeat 'go<?>' 200000; echo ') F7'; } > cue
+"$PROGRAM" chart cue --to Bb > out
+{ printf '| D7 ('; repeat 'stop ' 200000; repeat 'go' 200000; echo ') G7'; } | cmp - out
+[ "$("$PROGRAM" notes cue | wc -l)" -eq 2 ]
 
 # A line may name any number of keys or sections.
 repeat 'Key: Bb ' 200000 > keys
