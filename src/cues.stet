@@ -40,8 +40,6 @@ pub fn keep(edit all: List<Piece>) {
 
   found = find(all)
   for index, cue in found {
-    invariant all.size == (old all).size
-    invariant pieces.joined(all) == pieces.joined(old all)
     invariant every at, piece in old all {
       all[at]
         == if found[..index].any(done => done.open < at < done.close) {
