@@ -7,6 +7,8 @@
   `[Solo (on F7<?>)]`, since rule 8 outranks the rule for cues.
 - **Should a cue that changes a key's meaning be marked?** It isn't, so `Key: Bb (concert) | Bb |`
   gives the trumpet `Key: C (concert) | C |`. That key is in doubt, so `--key` refuses it (rule 14).
+- **Should `Key: B [minor]` be minor?** Square brackets hold section names, so it's major, and rule 16
+  is taken to be about round ones.
 - **Should `Key: B M` be respelled as `Key: B major` is?** It's major, but the trumpet gets `C# M`,
   and not `Db M`.
 

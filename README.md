@@ -68,9 +68,24 @@ A chart is plain text, with chords between spaces or bar lines. These are kept a
 - bar lines, repeats and signs such as `%`, `/`, `N.C.`, `4/4`, `1.`, `x2` and `D.S. al Coda`
 - a line that starts with `#`, `Title:`, `Composer:` or `Arranger:`
 - a line of prose with no bar line
+- cues among the bars, such as `(break)`
 
 Every other word is taken as a chord, unless it stands where a section's name does. NOTES.md has the
 finer points.
+
+**Cues.** Write a cue in round brackets, anywhere on a line that has a bar line, as in
+`| F7 (break) | Bb7 | (2nd time only)`. All of these have to be so:
+
+- The opening bracket starts the line, or comes straight after a blank or a bar line.
+- The first character inside is a small letter from `a` to `z`, or a digit.
+- The closing bracket is on the same line, with no other bracket or bar line between the two.
+
+`chart` copies a cue with no mark or warning, and drops any marks that an earlier run left in it.
+`notes` gives its words no rows. The one exception is that a chord in square brackets is still marked,
+as in `[Solo (on F7<?>)]`.
+
+Nothing else is a cue. `(F7)` is a chord, and `(Break)`, `F7(break)` and `(hold | it)` are marked. A
+line with no bar line has no cues, so `break` is marked if the whole line is `F7 (break)`.
 
 **Keys.** The key is transposed too. A chord symbol is the key if it follows `Key of` at the start of
 a line, or `Key:` anywhere on a line with no bar line, as in `Tempo: 120  Key: Bb`. What stands before
@@ -82,7 +97,8 @@ first is in doubt, as `Key: E flat` is, or if just one of the two keys is minor.
 
 **Respelling by key.** With `--respell`, chords are named from the last key before them, as it's
 written in the part. So E has `G#7`, B-flat has `Gb7`, and C has `C#dim7`. `notes` gives a symbol a
-row for each name that it gets.
+row for each name that it gets. `Key: B minor`, `Key: B (minor)` and `Key: B minor.` are all named as
+minor keys, so the trumpet gets `C#` for each.
 
 **Sections.** Four places hold section names: `[square brackets]`, a one-word label that starts a
 line, such as `Intro:`, the word after `D.S. to` or `D.C. to`, passing over `letter`, and a line
@@ -100,6 +116,11 @@ labeled `Form:` that has no bar line. Nothing in them is transposed or restyled.
 - `[F]`, `Form: F blues` and a key on a title's line stay as written, with no mark. So does a typo
   that's alone on its line, such as `Gmim`, or that stands where a section's name could.
 - A possible chord in prose, as in `Bb vamp until cue`, stays as written, and only gets a warning.
+- Nothing in a cue is transposed, so the `F7` of `(2nd time F7)` stays as written, with no mark or
+  warning. Write `(2nd time) (F7)`.
+- Among bars, the `(b9)` of `C7 (b9)` is a cue, and no part of the chord. Write `C7(b9)`.
+- A cue after a key gets no mark even if transposing makes it false, as in `Key: Bb (concert) | Bb |`.
+  That key is in doubt, so `--key` won't move a chart from it.
 
 ## What's proved, and what's tested
 
@@ -134,7 +155,7 @@ Generated charts are transposed there and back.
 Only tested: which words are keys, which note each names, whether it's minor or in doubt, and the
 round trip through a written chart.
 
-**Styles and respelling (4, 13).** Proved: respelling keeps the pitch of the root and the bass, and
+**Styles and respelling (4, 13, 16).** Proved: respelling keeps the pitch of the root and the bass, and
 what's stacked on the root. It gives a root on a white key its natural name, and leaves neither the
 root nor the bass with a double accidental. In a key, it names the root by the four rules in
 NOTES.md. `chart` and `notes` find the same key for each chord, which is the last one before it.
@@ -142,7 +163,8 @@ NOTES.md. `chart` and `notes` find the same key for each chord, which is the las
 Only tested: passing that key on to the rules, respelling a key by itself, which of a black key's
 names it picks where no key decides, how it spells the bass, and that the rows of `notes` show the
 names that `chart` writes. That a style keeps a chord's notes is only tested too: all 77,760 possible
-stacks of tones are written in both styles and read back.
+stacks of tones are written in both styles and read back. So is giving a key one name, whether or not
+its word for minor has round brackets or a full stop.
 
 **Options.** Proved: in all three commands, any symbol that's rewritten follows the `--from`, `--to`,
 `--key`, `--style` and `--respell` that were read from the command line. It's respelled, or moved to
@@ -160,21 +182,29 @@ marks.
 Only tested: which symbols `notes` finds in a chart, dropping the marks of an earlier run, and the
 reasons and warnings.
 
-**Section names (8, 9, 10).** Proved, for a word that's been found in one of the four places: it's
-written the same for every horn and style, and only its mark can change. If it's a chord symbol, and
-isn't a section name, `Do` or `Go`, it's marked. A section name is marked just when its bracket was
-found to have a letter after it.
+**Section names (8, 9, 10).** Proved, for a word that's been found in one of the four places, and not
+taken as part of a cue: it's written the same for every horn and style, and only its mark can change.
+If it's a chord symbol, and isn't a section name, `Do` or `Go`, it's marked. A section name is marked
+just when its bracket was found to have a letter after it.
 
 Only tested: finding those places, that other words get no mark, marking a chord among signs such as
 `[Bb-Eb]`, and that marks don't pile up.
 
-**The rest of a chart (7).** Proved: each word that's taken as a chord is replaced by its rewritten
-form. Apart from the marks in those four places, every other character but a space is kept, in order.
+**Cues (15).** Proved, for a line with bar lines that has been split into words and signs: the cues
+that are found are just those that meet the three conditions. Finding them changes nothing about any
+word outside them, so they hide no chord.
 
-Only tested: where lines end, which words are taken as chords or keys, the spaces, and reading the
-file. So nothing proves that every chord in a chart is found, and one that's taken as text stays in
-the old key. Charts are generated from known signs, sections, keys, titles and chords, and compared
-with what they should become.
+Only tested: splitting the line, that a line with no bar line has no cues, dropping a cue's old marks,
+and marking a chord that's in both a cue and square brackets.
+
+**The rest of a chart (7).** Proved: each word that's taken as a chord is replaced by its rewritten
+form. Outside cues, and apart from the marks in those four places, every other character but a space
+is kept, in order.
+
+Only tested: where lines end, which words are taken as chords or keys, the spaces, copying a cue's
+text, and reading the file. So nothing proves that every chord in a chart is found, and one that's
+taken as text stays in the old key. Charts are generated from known signs, sections, keys, titles,
+cues and chords, and compared with what they should become.
 
 The proofs cover runs that don't crash. Arithmetic is checked as the program runs, but overflowing it
 would take a note with some 10^18 accidentals. Scripts run very long charts and lines through the
