@@ -126,12 +126,21 @@ labeled `Form:` that has no bar line. Nothing in them is transposed or restyled.
 
 The numbers are those of the rules in NOTES.md.
 
-**What a symbol means (5, 6).** Proved: once a suffix has been read as words, such as "minor" and
-"major 13", the chord has just the tones that src/meaning.stet gives those words. It's contradictory
-just when it would have two versions of a degree, other than b9 with #9, or asks for a tone that it
-omits. A symbol that can be read has a bass just when a note name follows its last slash.
+**Reading a chart is only tested.** That means splitting it into lines and words, and deciding which
+words are chords, keys, section names or prose. The proofs start from those decisions, so a wrong one
+can give a wrong part with no mark. A chord that's taken as text stays in the old key, and text that's
+taken as a chord is transposed. REVIEWS.md has examples. The tests generate charts from known signs,
+sections, keys, titles, cues and chords, and compare them with what they should become.
 
-Only tested: which spellings stand for which words, what counts as a note name, and what's
+**What a symbol means (5, 6).** Proved, once a symbol has been read as terms such as "minor" and
+"major 13":
+
+- The chord has just the tones that src/meaning.stet gives those terms.
+- It's contradictory just when it would have two versions of a degree, other than b9 with #9, or asks
+  for a tone that it omits.
+- It has a bass just when a note name follows its last slash.
+
+Only tested: which spellings stand for which terms, what counts as a note name, and what's
 unreadable. The tests use a separate chord dictionary, with up to two changes to each chord, in mixed
 styles. Unusual ways to write an altered tone have to be read as that tone, or else marked.
 
@@ -139,72 +148,85 @@ styles. Unusual ways to write an altered tone have to be read as that tone, or e
 
 - Each note has the letter and the pitch that its interval from the root calls for.
 - After transposing for a horn, every note and the bass sound the same at concert pitch as before.
-- Transposing and then transposing back gives the same chord, with the same spelling.
+- Without respelling, transposing and then transposing back gives the same chord, spelled the same.
 
-Only tested: writing notes and symbols as text, and so the round trip through a written chart.
-Generated charts are transposed there and back.
+Only tested: writing notes and symbols as text, and so taking a written chart there and back.
 
 **A new key (11, 12, 14).** Proved:
 
-- The root and the bass of a symbol that has been read sound as many semitones from the new key as
-  they did from the old, for every horn. Without respelling, they're as many letters from it too.
-- Without respelling, the opposite change gives the same chord back, with the same spelling.
+- For every horn, a chord's root and bass sound as many semitones from the new key as they did from
+  the old. Without respelling, they're as many letters from it too.
+- Without respelling, moving back gives the same chord, spelled the same.
 - The old key is the first word that was taken as a key, read for the `--from` horn. The change is
   refused just when there's none, or it was found to be in doubt, or just one of the keys is minor.
 
-Only tested: which words are keys, which note each names, whether it's minor or in doubt, and the
-round trip through a written chart.
+Only tested: which note a key names, whether it's minor or in doubt, and moving a written chart there
+and back. So it isn't proved that the old key is never guessed. If the chart's first key is missed or
+misread, the whole tune moves by the wrong interval.
 
-**Styles and respelling (4, 13, 16).** Proved: respelling keeps the pitch of the root and the bass, and
-what's stacked on the root. It gives a root on a white key its natural name, and leaves neither the
-root nor the bass with a double accidental. In a key, it names the root by the four rules in
-NOTES.md. `chart` and `notes` find the same key for each chord, which is the last one before it.
+**Styles and respelling (4, 13, 16).** Proved:
 
-Only tested: passing that key on to the rules, respelling a key by itself, which of a black key's
-names it picks where no key decides, how it spells the bass, and that the rows of `notes` show the
-names that `chart` writes. That a style keeps a chord's notes is only tested too: all 77,760 possible
-stacks of tones are written in both styles and read back. So is giving a key one name, whether or not
-its word for minor has round brackets or a full stop.
+- Respelling never changes how a chord sounds.
+- It gives a root on a white key its natural name, and leaves no root or bass with a double
+  accidental.
+- Given a key, it names the root by the four rules in NOTES.md.
+- `chart` and `notes` find the same key for each chord: the last one before it, unless that's in
+  doubt.
+
+Only tested:
+
+- that the key that was found is the one that's given to those four rules
+- how a key itself is respelled, and that round brackets or a full stop on its word for minor make no
+  difference
+- which name a black key gets where no key decides, and how the bass is spelled
+- that `notes` shows the names that `chart` writes
+- that a style keeps a chord's notes: all 77,760 possible stacks of tones are written in both styles
+  and read back
 
 **Options.** Proved: in all three commands, any symbol that's rewritten follows the `--from`, `--to`,
 `--key`, `--style` and `--respell` that were read from the command line. It's respelled, or moved to
 another key, only on request.
 
-Only tested: reading the command line, passing on the right command's report, and the rows that
-`spell` and `notes` print. Each command is run with every combination of horns, style and respelling,
-and `--key` with some of them.
+Only tested: reading the command line, running the right command, and the rows that `spell` and
+`notes` print. Each command is run with every combination of horns, style and respelling, and `--key`
+with some of them.
 
-**Marks (6).** Proved: a contradictory symbol is written with `<!>`, an unreadable one is written as
-it was with `<?>`, and a playable one gets no mark. `chart` and `spell` report marks just when some
-symbol or section name needs one. An exit code of 0 or 1 means that the whole report was printed, and 1 that it has
-marks.
+**Marks (6).** Proved:
 
-Only tested: which symbols `notes` finds in a chart, dropping the marks of an earlier run, and the
-reasons and warnings.
+- A word that's taken as a chord gets `<!>` if it's contradictory, stays as it was with `<?>` if it's
+  unreadable, and otherwise gets no mark. This leaves out symbols in cues, in prose and among section
+  names.
+- If the exit code is 0 or 1, all of the output was printed.
+- For `chart` and `spell`, it's then 1 just when some chord or section name needs a mark.
 
-**Section names (8, 9, 10).** Proved, for a word that's been found in one of the four places, and not
-taken as part of a cue: it's written the same for every horn and style, and only its mark can change.
-If it's a chord symbol, and isn't a section name, `Do` or `Go`, it's marked. A section name is marked
-just when its bracket was found to have a letter after it.
+Only tested: the exit code of `notes`, dropping the marks of an earlier run, and the reasons and
+warnings.
 
-Only tested: finding those places, that other words get no mark, marking a chord among signs such as
-`[Bb-Eb]`, and that marks don't pile up.
+**Section names (8, 9, 10).** Proved, for a word that was found in one of the four places, and not in
+a cue:
 
-**Cues (15).** Proved, for a line with bar lines that has been split into words and signs: the cues
-that are found are just those that meet the three conditions. Finding them changes nothing about any
-word outside them, so they hide no chord.
+- It's written the same for every horn and style, and only its mark can change.
+- A section name, such as `A` or `B2`, is marked just when a letter was found straight after its
+  closing bracket.
+- Any other chord symbol is marked, apart from `Do` and `Go`.
 
-Only tested: splitting the line, that a line with no bar line has no cues, dropping a cue's old marks,
-and marking a chord that's in both a cue and square brackets.
+Only tested: that other words get no mark, that a chord among signs such as `[Bb-Eb]` gets one, and
+that marks don't pile up. Nothing protects a section's name anywhere else, so the `A` of
+`D.S. to section A` is transposed.
 
-**The rest of a chart (7).** Proved: each word that's taken as a chord is replaced by its rewritten
-form. Outside cues, and apart from the marks in those four places, every other character but a space
-is kept, in order.
+**Cues (15).** Proved: the search for cues in a line finds just those that meet the three conditions,
+and changes no word outside them. So it hides no chord before or after a cue. A chord inside one isn't
+transposed.
 
-Only tested: where lines end, which words are taken as chords or keys, the spaces, copying a cue's
-text, and reading the file. So nothing proves that every chord in a chart is found, and one that's
-taken as text stays in the old key. Charts are generated from known signs, sections, keys, titles,
-cues and chords, and compared with what they should become.
+Only tested: that just the lines with a bar line are searched, which characters count as brackets and
+bar lines, copying a cue without its old marks, and marking a chord that's in both a cue and square
+brackets.
+
+**The rest of a chart (7).** Proved: each word that's taken as a chord or a key is replaced by its
+rewritten form. Everything else is kept, in order, apart from spaces, cues and the marks among section
+names.
+
+Only tested: the spaces, and reading the file.
 
 The proofs cover runs that don't crash. Arithmetic is checked as the program runs, but overflowing it
 would take a note with some 10^18 accidentals. Scripts run very long charts and lines through the
