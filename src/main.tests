@@ -215,6 +215,31 @@ test "a cue loses the marks of an earlier run" with scenarios {
   })
 }
 
+test "a chord in a cue is marked, and notes only warns of it" with scenarios {
+  input = "| C7 (or F7) | (1. Gm7 C7) | F (go to A) Bb | (last time Bb6<?>) (break) |\n"
+  stdout = "| D7 (or F7<?>) | (1. Gm7<?> C7<?>) | G (go to A) C | (last time Bb6<?>) (break) |\n"
+  with_tool(() => {
+    ran = run_command("chart --to Bb", input: input)
+    expect ran.stdout == stdout and ran.exit_code == 1 and ran.stderr.contains("Gm7")
+
+    listed = run_command("notes", input: "| C7 (or F7) |")
+    expect listed.stdout == "C7  C7  C E G Bb\n" and listed.exit_code == 0
+    expect listed.stderr.contains("F7")
+  })
+}
+
+test "brackets that would change the chord or the key before them are marked" with scenarios {
+  with_tool(() => {
+    expect run_command("notes", input: "| C7 (b9) |") == CommandResult {
+      exit_code: 1,
+      stdout: "C7  C7     C E G Bb\nb9  b9<?>  unreadable, so left as it was\n",
+    }
+
+    ran = run_command("chart --to Bb", input: "Key: E (flat) | Eb |")
+    expect ran.stdout == "Key: F# (flat<?>) | F |" and ran.exit_code == 1
+  })
+}
+
 test "other round brackets hold chords" with scenarios {
   (input, stdout, word) = each(
     (
