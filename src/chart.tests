@@ -470,6 +470,8 @@ const places: List<(Text, Text)> = [
   ("Play it twice and then D.S. to ", ", nice and slow"),
   ("Form: ", ""),
   ("Form: Intro A ", " B Tag"),
+  ("| % (or ", ") |"),
+  ("(2nd time: ", ", then stop) | % |"),
 ]
 
 test "every section's name is the same in every horn's part" {
@@ -494,6 +496,7 @@ test "any chord that stands where a section's name could is kept and marked, for
 
       // C could be a section's name, and in a chart "C7add 9" is two words, and no symbol.
       if chord == "C" or (chord.has(' ') and not chord.ends_with(")")) { continue }
+      if chord.has('(') and before.has('(') { continue }  // A cue holds no other bracket.
       for to in Horn.all {
         report = rewrite(before + chord + after, Part { to, style: :jazz, respell: true })
         expect (chord, report.output.contains("{chord}<?>{after}")) == (chord, true)
@@ -509,6 +512,46 @@ test "whatever stands around a chord in square brackets, it's marked" {
     for text in [chord + sign, sign + chord, sign + chord + sign, chord + sign + chord] {
       expect (text, for_trumpet("[Vamp on {text}]").has_marks) == (text, true)
     }
+  }
+}
+
+test "a cue's words are judged as they are in square brackets" {
+  var rng = random.new(1)
+  words = songbook.names + songbook.chords_as_names.filter(chord => not chord.has('('))
+  for _ in 0..2_000 {
+    inside = List.filled_by(3, _ => one_of(words, edit rng) + one_of(glue + [" "], edit rng))
+    square = "| % [or {inside.join(one_of(["", " "], edit rng))}]{one_of(["", "F7"], edit rng)} |"
+    expected = for_trumpet(square)
+    expect for_trumpet(in_round(square)) == Report { ..expected, output: in_round(expected.output) }
+  }
+}
+
+fn in_round(text: Str) -> Text { text.replace("[", "(").replace("]", ")") }
+
+test "no part of a chord is lost without a mark, if a blank sets it off in brackets" {
+  start = each("| ", "Key: F | ")
+  gap = each(" ", "\t ")
+  var rng = random.new(1)
+  for entry in dictionary.entries {
+    for change in dictionary.changes {
+      (head, rest) = entry.written_with([change], edit rng).cut('(')
+      chart = "{start}Bb{head}{gap}({rest else "{change})"} |"
+      expect (chart, for_trumpet(chart).has_marks) == (chart, true)
+      expect (chart, list_notes(chart, Part {}).has_marks) == (chart, true)
+    }
+  }
+
+  for quality in ["m", "min", "minor", "maj", "major", "dim", "o", "aug", "sus", "7", "6/9"] {
+    expect for_trumpet("{start}Bb{gap}({quality}) |").output
+      == "{start.replace("F", "G")}C{gap}({quality}<?>) |"
+  }
+}
+
+test "a key's cue gets the marks that it would as prose, with no bar line" {
+  word = each("flat", "sharp.", "concert", "concert-pitch", "minor", "min", "slow", "2 flats")
+  for cue in ["({word})", "(in {word}, please)", "(slow) ({word})"] {
+    alone = for_trumpet("Key: E {cue}")
+    expect for_trumpet("Key: E {cue} | % |") == Report { ..alone, output: "{alone.output} | % |" }
   }
 }
 

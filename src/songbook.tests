@@ -36,13 +36,13 @@ const signs: List<Text> = [
 ]
 
 // What may stand where a section's name does. These are kept with no mark.
-const names: List<Text> = [
+pub const names: List<Text> = [
   "A", "G", "B2", "C1", "D3", "E4", "Do", "Go", "Intro", "SOLO", "Entrée", "H7", "Gmim", "A'",
   "Co-writer", "Dom's",
 ]
 
 // These are kept too, but marked.
-const chords_as_names: List<Text> = [
+pub const chords_as_names: List<Text> = [
   "Bb", "Bb2", "Am", "A5", "Co", "C7", "F-7", "B♭Δ", "D/F#", "C9b9", "G7(b9, #11)", "Bb-Eb", "Gm7.",
 ]
 
