@@ -2,11 +2,6 @@
 
 ## Open questions about the spec
 
-- **Should a chord inside a cue get a warning?** A cue is copied as text, so the `F7` of
-  `(2nd time F7)` stays in the old key, with no mark. In square brackets it's still marked, as in
-  `[Solo (on F7<?>)]`, since rule 8 outranks the rule for cues.
-- **Should a cue that changes a key's meaning be marked?** It isn't, so `Key: Bb (concert) | Bb |`
-  gives the trumpet `Key: C (concert) | C |`. That key is in doubt, so `--key` refuses it (rule 14).
 - **Should `Key: B [minor]` be minor?** Square brackets hold section names, so it's major, and rule 16
   is taken to be about round ones.
 - **Should `Key: B M` be respelled as `Key: B major` is?** It's major, but the trumpet gets `C# M`,
@@ -33,6 +28,8 @@
 14. The old key is never guessed.
 15. A cue hides none of the chords before or after it.
 16. Round brackets or a full stop on the word for minor never change the name that its key gets.
+17. A chord in a cue never stays in the old key without a mark, unless it could be a section name, or
+    is `Do` or `Go`.
 
 ## Other rules
 
@@ -68,9 +65,9 @@ Keys:
   word may be in round brackets or end a sentence, and capitals don't matter, except that `M` is
   major. Any other key is major.
 - A key is in doubt if it's marked, or if a word after it is marked for changing its meaning, as in
-  `Key: E flat` or `Key: E b`. Such a word counts in a cue too, though it gets no mark there. A word
-  after a bar line isn't about the key.
-- A key that's inside a cue, as in `Key: (f minor) | Fm |`, is in doubt, and gets no mark.
+  `Key: E flat` or `Key: E b`. Such a word is marked in a cue too. A word after a bar line isn't about
+  the key.
+- A key that's inside a cue, as in `Key: (f minor) | Fm |`, is in doubt, and isn't transposed.
 - `--key` takes a key at concert pitch: a capital from `A` to `G`, at most one `#` or `b`, and `m` if
   it's minor. Anything else is a wrong command line, and so is `--key` with `spell`.
 - The old key is the first that the chart names, read for the `--from` horn. Every chord, bass note
@@ -105,7 +102,9 @@ Charts:
   including `|:` and `|]`.
 - The words around a cue are read as they would be if it were no cue. So `(minor)` still makes a key
   minor, and in `| D.S. to (intro) A |` the jump leads to the intro, and `A` is a chord.
-- Every `<?>` and `<!>` in a cue is dropped, wherever it stands, except on a chord in square brackets.
+- Every `<?>` and `<!>` in a cue is dropped, wherever it stands, before its words are judged.
+- Brackets are taken as the end of a chord, and so as no cue, only after a chord that can be read.
+  After a key, a section's name or `H7`, `(2)` and `(b9)` are cues.
 - A line with no bar line is prose if most of its words are no kind of chord, and the rest could only
   be three-note chords, as "A" and "Go" could. Such a possible chord gets a warning, but no mark, and
   doesn't change the exit code.

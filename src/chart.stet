@@ -116,7 +116,6 @@ spec fn key_after(found: [Piece], part: Part, start: Key?) -> Key? {
 
 spec fn text_for(piece: Piece, part: Part, home: Key?) -> [u8] {
   if piece.kind == :name { return sections.write(piece).text.bytes }
-  if piece.kind == :cue { return marks.remove_all(piece.text).bytes }
   if piece.kind != :word { return piece.text.bytes }
   written = marks.remove(piece.text)
   marks.write(written, part.arrange(written, guide_for(piece, home)), part.style).text.bytes
@@ -128,7 +127,7 @@ spec fn needs_mark(piece: Piece) -> Bool {
   match piece.kind {
     :word => marks.is_needed(marks.remove(piece.text))
     :name => sections.write(piece).problem is not none
-    :bar | :cue | :other => false
+    :bar | :other => false
   }
 }
 
@@ -164,7 +163,6 @@ fn rewrite_line(
         tell(piece, marked, line_number, edit report)
         cell.add(piece.text, marked.text)
       }
-      :cue => cell.add(piece.text, marks.remove_all(piece.text))
       :other => cell.add(piece.text, piece.text)
       :bar => {
         cell.bar = piece.text

@@ -77,15 +77,21 @@ test "a jump's word with an unclosed bracket is marked, so that it can't swallow
   expect for_trumpet("| D.S. to A( C7(b9) ) |").output == "| D.S. to A(<?> D7b9 ) |"
 }
 
-test "a cue is copied, whatever its words are" {
-  cue = each("(2nd time F-7)", "(b9)", "(on  C9b9,\tH7)", "(then D.S. to Bb)", "(très doux: <p>)")
+test "a cue with no chord in it is copied" {
+  cue = each("(2nd time A)", "(b side)", "(on  Go,\tH7)", "(then D.S. to B)", "(très doux: <p>)")
   expect for_trumpet("| F {cue} C |") == Report { output: "| G {cue} D |" }
   expect list_notes("| F {cue} C |", Part {}) == list_notes("| F C |", Part {})
 }
 
-test "a cue loses every mark in one run" {
+test "brackets that would end a symbol are still a cue, if they don't follow a chord" {
+  start = each("|", "| %", "| C7///", "| (C7)", "| [A]", "| D.S. to A", "| C7 (break)")
+  expect for_trumpet("{start} (2) (b9) |")
+    == Report { output: "{start.replace("C7", "D7")} (2) (b9) |" }
+}
+
+test "a cue loses every old mark in one run, and its chords get one each" {
   marked = each("don't<?>, C9b9<!>", "don't<?><?>, C9b9", "don<?>'t,<?> <<?>!>C9b9")
-  expect for_trumpet("| ({marked}) |") == Report { output: "| (don't, C9b9) |" }
+  expect for_trumpet("| ({marked}) |").output == "| (don't, C9b9<?>) |"
 }
 
 test "bar lines still line up when a cue loses its marks" {
@@ -97,7 +103,7 @@ test "a chord in square brackets is marked even in a cue" {
   chart = "| [Solo (on Gm7<?>, don't rush)] "
   report = for_trumpet(each(chart.replace("<?>", ""), chart.replace("'t", "'t<?>")) + "F |")
   expect report.output == "{chart}G |" and report.has_marks and report.messages.size == 1
-  expect for_trumpet("| [ (like A)]Go |") == Report { output: "| [ (like A)]Adim |" }
+  expect for_trumpet("| [ (like A)]Go |").output == "| [ (like A<?>)]Adim |"
 }
 
 test "a cue after a jump or a key's label doesn't hide the next chord" {
@@ -106,9 +112,11 @@ test "a cue after a jump or a key's label doesn't hide the next chord" {
   expect list_notes("{start} A |", Part {}) == Report { output: "A  A  A C# E\n" }
 }
 
-test "a cue after a key gets no mark" {
-  cue = each("(min)", "(minor.)", "(concert)")
+test "a cue after a key gets no mark, unless it changes the key's meaning" {
+  cue = each("(min)", "(minor.)", "(maj)", "| (flat)")
   expect for_trumpet("Key: F {cue} | C7 |") == Report { output: "Key: G {cue} | D7 |" }
+  expect for_trumpet("Key: E (b) | %").output == "Key: F# (b<?>) | %"
+  expect for_trumpet("Key: (concert) Bb | %").output == "Key: (concert<?>) C | %"
 }
 
 test "a possible chord in prose gets a warning and no mark" {
@@ -613,6 +621,10 @@ test "so it does around cues, and what could almost be cues" {
 
     expect_round_trip(chart, :c, :e_flat, :jazz)
   }
+}
+
+test "so it does if a stray mark in a cue hides a flat sign" {
+  expect_round_trip("Key: x (to <?>b) C#] |", :c, :e_flat, :jazz)
 }
 
 test "any text survives the round trip" (chart: Text) {

@@ -1,7 +1,7 @@
 // Finds the cues on a line with bar lines, such as "(break)" and "(2nd time only)".
 import ./marks
 import ./pieces { Piece }
-import ./sections
+import ./symbol
 
 const brackets_and_bars = ascii_set("()[]|")
 
@@ -20,6 +20,7 @@ spec fn is_cue(all: [Piece], open: Int, close: Int) -> Bool {
     and all[open + 1].text.size > 0
     and ('a' <= all[open + 1].text[0] <= 'z' or all[open + 1].text[0].is_digit())
     and every at in open + 1..close { all[at].text.find_in(brackets_and_bars) is none }
+    and find_suffix_end(all, open) is none
 }
 
 spec fn is_in_cue(all: [Piece], at: Int) -> Bool {
@@ -28,25 +29,28 @@ spec fn is_in_cue(all: [Piece], at: Int) -> Bool {
   }
 }
 
-// Takes what's inside each cue as text to copy.
+// Takes the words of each cue as names, like those in square brackets.
 pub fn keep(edit all: List<Piece>) {
   claim pieces.joined(all) == pieces.joined(old all)
 
   // A cue hides nothing before or after it.
   claim all.size == (old all).size
   claim every at, piece in old all {
-    all[at] == if is_in_cue(old all, at) { as_cue(piece) } else { piece }
+    if is_in_cue(old all, at) and can_be_name(piece) {
+      all[at].kind == :name and all[at].text == piece.text
+    } else {
+      all[at] == piece
+    }
   }
 
   found = find(all)
   for index, cue in found {
     invariant every at, piece in old all {
-      all[at]
-        == if found[..index].any(done => done.open < at < done.close) {
-          as_cue(piece)
-        } else {
-          piece
-        }
+      if found[..index].any(done => done.open < at < done.close) and can_be_name(piece) {
+        all[at].kind == :name and all[at].text == piece.text
+      } else {
+        all[at] == piece
+      }
     }
 
     keep_one(edit all, cue)
@@ -57,22 +61,25 @@ fn keep_one(edit all: List<Piece>, cue: Cue) {
   claim pieces.joined(all) == pieces.joined(old all)
   claim all.size == (old all).size
   claim every at, piece in old all {
-    all[at] == if cue.open < at < cue.close { as_cue(piece) } else { piece }
+    if cue.open < at < cue.close and can_be_name(piece) {
+      all[at].kind == :name and all[at].text == piece.text
+    } else {
+      all[at] == piece
+    }
   }
 
+  runs_on = pieces.runs_into_word(all, cue.close)
   for edit piece in all[cue.open + 1..cue.close] {
-    if not is_bracketed_chord(piece) { piece.kind = :cue }
+    if piece.kind is :word | :name and not piece.changes_key {
+      piece.kind = :name
+      piece.is_in_cue = true
+      piece.is_before_letter = piece.is_before_letter or runs_on
+    }
   }
 }
 
-spec fn as_cue(piece: Piece) -> Piece {
-  if is_bracketed_chord(piece) { piece } else { Piece { ..piece, kind: :cue } }
-}
-
-// A chord in square brackets is always marked, even in a cue (rule 8 in NOTES.md).
-fn is_bracketed_chord(piece: Piece) -> Bool {
-  piece.is_in_square_brackets and sections.holds_chord(marks.remove_all(piece.text))
-}
+// The flat of "Key: E (flat)" stays a word, so that it's marked as unreadable.
+spec fn can_be_name(piece: Piece) -> Bool { piece.kind is :word | :name and not piece.changes_key }
 
 fn find(all: [Piece]) -> List<Cue> {
   claim every cue: Cue { result.has(cue) == is_cue(all, cue.open, cue.close) }
@@ -96,6 +103,22 @@ fn can_open(all: [Piece], at: Int) -> Bool {
     and is_set_apart(all, at)
     and all.get(at + 1) is some(first)
     and first.text.get(0) is some('a'..='z' | '0'..='9')
+    and find_suffix_end(all, at) is none
+}
+
+// Where the brackets that open here close, if they could be the end of the chord before them, as in
+// "C7 (b9)". They're tried on a C, so that the answer is the same in every key and style.
+pub fn find_suffix_end(all: [Piece], open: Int) -> Int? {
+  if all[open].text != "(" or not follows_chord(all, open) { return none }
+  close = try find_close(all, open)
+  suffix = marks.remove_all(pieces.text_of(all[open..close + 1]))
+  if symbol.parse("C{suffix}") is none { none } else { close }
+}
+
+// Whether only blanks stand between a chord and this piece. A key is no chord.
+fn follows_chord(all: [Piece], at: Int) -> Bool {
+  before = all[..at].last_where(piece => not piece.text.is_blank()) else return false
+  before.kind == :word and not before.is_key and symbol.parse(marks.remove(before.text)) is not none
 }
 
 // Whether this piece starts the line, or follows a blank or a bar line. The ] of |] is part of one.

@@ -47,6 +47,6 @@ pub fn named_by(word: Piece) -> Key? {
   :playable(stack) = chord.body else return none
 
   // A key inside a cue is never transposed, so it may not be the key of the chords around it.
-  if word.is_changed or word.kind == :cue { return none }
+  if word.is_changed or word.is_in_cue { return none }
   Key { tonic: chord.root, is_minor: stack.has(:minor_third) or word.is_called_minor }
 }

@@ -52,6 +52,7 @@ pub fn read(text: Str) -> Line {
   if has_bar(all) {
     // Cues come last, so that the "(minor)" or "(flat)" after a key still has its say.
     var line = judge(all)
+    line.restore_suffixes()
     cues.keep(edit line.pieces)
     return line
   }
@@ -87,9 +88,7 @@ fn judge(take all: List<Piece>) -> Line {
   }
 
   line.keep_if_prose(key_at, jumps)
-  if key_at is some(at) {
-    line.pieces[at].is_changed = has_key_changer(line.pieces[at + 1..])
-  }
+  if key_at is some(at) { line.find_key_changers(at) }
 
   line
 }
@@ -188,7 +187,7 @@ fn Line.find_key(edit self) -> Int? {
   claim pieces.joined(@pieces) == pieces.joined(old @pieces)
 
   for edit piece in @pieces {
-    if piece.text.lower_ascii() is "major" | "minor" { piece.kind = :other }
+    if is_mode(piece.text) { piece.kind = :other }
   }
 
   at = try @pieces.find_where(piece => piece.kind is :word | :bar)
@@ -205,6 +204,20 @@ fn Line.find_key(edit self) -> Int? {
   at
 }
 
+fn is_mode(word: Str) -> Bool { word.lower_ascii() is "major" | "minor" }
+
+// A key's line may say "minor" anywhere, but the one in "| A (minor) |" is about that chord.
+fn Line.restore_suffixes(edit self) {
+  claim pieces.joined(@pieces) == pieces.joined(old @pieces)
+
+  for open in 0..@pieces.size {
+    close = cues.find_suffix_end(@pieces, open) else continue
+    for edit piece in @pieces[open..close] {
+      if is_mode(piece.text) { piece.kind = :word }
+    }
+  }
+}
+
 const minor_words: List<Text> = ["minor", "min", "mi", "m"]
 
 // On a line with bar lines, the m of "Key: B m" gets a mark, and it's still minor on the way back.
@@ -215,13 +228,18 @@ fn says_minor(word: Str) -> Bool {
 
 pub const full_stops = ascii_set(".;!?")
 
-// Whether a word that follows a key, before any bar line, is marked for changing its meaning. The b
+// Finds the words from the key up to any bar line that are marked for changing its meaning. The b
 // of "Key: E b" is marked too, unless it's part of some prose.
-fn has_key_changer(after: [Piece]) -> Bool {
-  near = after[..after.find_where(piece => piece.kind == :bar) else after.size]
-  near.any(piece => {
-    piece.kind == :word and (changes_key(piece.text) or marks.remove(piece.text) == "b")
-  })
+fn Line.find_key_changers(edit self, key_at: Int) {
+  claim pieces.joined(@pieces) == pieces.joined(old @pieces)
+
+  end = @pieces.find_where(piece => piece.kind == :bar) else @pieces.size
+  for edit piece in @pieces[key_at..end] {
+    bare = marks.remove_all(piece.text)  // A cue would lose them all.
+    piece.changes_key = piece.kind == :word and (changes_key(bare) or bare == "b")
+  }
+
+  @pieces[key_at].is_changed = @pieces[key_at..end].any(piece => piece.changes_key)
 }
 
 // "Key: E flat" and "Key: Bb concert" would be false once transposed, so those words get marked.

@@ -6,7 +6,6 @@ pub type Kind =
   | bar
   | word
   | name  // a word that stands where a section's name could, and so is never transposed
-  | cue   // part of the text in a cue's round brackets, which is copied
   | other
 
 pub data Piece {
@@ -16,7 +15,8 @@ pub data Piece {
   is_called_minor: Bool = false,  // whether it's the B of "Key: B minor" or "Key: B (minor)"
   is_spelled_as_minor: Bool = false,  // whether it's respelled as Bm is
   is_changed: Bool = false,  // whether it's the E of "Key: E flat"
-  is_in_square_brackets: Bool = false,  // whether it's a word there, as the A of [A] is
+  changes_key: Bool = false,  // whether it's the flat of "Key: E flat"
+  is_in_cue: Bool = false,  // whether it's a word of a cue, such as "(2nd time only)"
   is_before_letter: Bool = false,  // whether it's in brackets that run into a word, as in [F]saints
 }
 
@@ -31,6 +31,8 @@ const directions: List<Text> = [
 ]
 
 pub spec fn joined(all: [Piece]) -> [u8] { all.flat_map(piece => piece.text.bytes) }
+
+pub fn text_of(all: [Piece]) -> Text { all.map(piece => piece.text).join("") }
 
 pub fn split(line: Str) -> List<Piece> {
   claim joined(result) == line.bytes
@@ -56,20 +58,18 @@ fn find_bracketed(edit all: List<Piece>) {
       else continue
 
     if all[start].text != "[" { continue }
-    is_before_letter = all.get(end + 1) is some(next)
-      and next.text.first_chars(1).chars.any(c => unicode.is_letter(c))
-
+    is_before_letter = runs_into_word(all, end)
     for edit piece in all[start..end] {
       if piece.kind == :word {
-        piece = Piece {
-          kind: :name,
-          text: piece.text,
-          is_in_square_brackets: true,
-          is_before_letter,
-        }
+        piece = Piece { kind: :name, text: piece.text, is_before_letter }
       }
     }
   }
+}
+
+// Whether a letter comes straight after this piece.
+pub fn runs_into_word(all: [Piece], at: Int) -> Bool {
+  all.get(at + 1) is some(next) and next.text.first_chars(1).chars.any(c => unicode.is_letter(c))
 }
 
 fn first_piece(text: Str) -> Piece {

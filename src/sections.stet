@@ -7,7 +7,7 @@ import ./pieces { Piece }
 import ./symbol
 
 pub fn write(name: Piece) -> Marked {
-  spec bare = marks.remove(name.text)
+  spec bare = unmarked(name)
 
   // Only its mark may change, and it gets one new mark or none.
   claim if result.problem is none {
@@ -24,7 +24,7 @@ pub fn write(name: Piece) -> Marked {
     true
   }
 
-  written = marks.remove(name.text)
+  written = unmarked(name)
   is_doubtful = if is_section_letter(written) {
     name.is_before_letter
   } else {
@@ -35,7 +35,11 @@ pub fn write(name: Piece) -> Marked {
 
   // An earlier run's mark may be all that ends a word such as "A(", so only a plain word loses it.
   is_plain = not written.is_empty() and written.chars.all(c => unicode.is_letter(c) or c.is_digit())
-  Marked { text: if is_plain { written } else { name.text }, problem: none }
+  Marked { text: if is_plain or name.is_in_cue { written } else { name.text }, problem: none }
+}
+
+fn unmarked(name: Piece) -> Text {
+  if name.is_in_cue { marks.remove_all(name.text) } else { marks.remove(name.text) }
 }
 
 spec fn could_name_section(word: Str) -> Bool {
@@ -49,7 +53,7 @@ fn is_chord(word: Str) -> Bool {
 }
 
 // "Gm7." and "Bb-Eb" aren't symbols, but they hold chords. "Co-writer" and "Dom's" don't.
-pub fn holds_chord(word: Str) -> Bool {
+fn holds_chord(word: Str) -> Bool {
   is_chord(word)
     or is_chord(word.trim_end_chars(line.full_stops))
     or unicode.split_where(word, c => is_separator(c)).any(part => {

@@ -46,8 +46,9 @@ pub const chords_as_names: List<Text> = [
   "Bb", "Bb2", "Am", "A5", "Co", "C7", "F-7", "B♭Δ", "D/F#", "C9b9", "G7(b9, #11)", "Bb-Eb", "Gm7.",
 ]
 
-// What a cue begins with. Any name, chord or sign with no brackets may follow.
-const cue_starts: List<Text> = ["break", "a", "zydeco", "2nd", "0", "9", "1.", "b9", "don't"]
+// What a cue begins with, which is no part of a symbol. Any name, chord or sign with no brackets
+// may follow.
+const cue_starts: List<Text> = ["break", "a", "zydeco", "2nd", "0", "8", "1.", "b9?", "don't"]
 
 const bars: List<Text> = ["|", "|", "|", "||", "|:", ":|", ":|:", "||:", ":||", "|]"]
 const gaps: List<Text> = [" ", " ", " ", "  ", "     ", "\t", "\u{a0}"]
@@ -104,10 +105,9 @@ fn Song.mark(edit self, word: Str) {
   @has_marks = true
 }
 
-fn Song.add_name(edit self, edit rng: Rng, is_cue_open: Bool = false) {
+fn Song.add_name(edit self, edit rng: Rng) {
   if rng.below(4) == 0 {
-    chord = one_of(chords_as_names, edit rng)
-    if is_cue_open and not chord.has('(') { @keep(chord) } else { @mark(chord) }
+    @mark(one_of(chords_as_names, edit rng))
   } else {
     @keep(one_of(names, edit rng))
   }
@@ -128,12 +128,10 @@ fn Song.add_brackets(edit self, edit rng: Rng) {
   @keep(one_of(["]", "]", " ]", "///]", " solo]"], edit rng))
 }
 
-fn Song.add_jump(edit self, edit rng: Rng, has_bars: Bool) {
+fn Song.add_jump(edit self, edit rng: Rng) {
   is_optional = rng.below(4) == 0
   if is_optional { @keep("(") }
-  jump = one_of(["D.S.", "D.C.", "d.s."], edit rng)
-  is_cue_open = has_bars and is_optional and jump == "d.s."
-  @keep(jump + one_of(gaps, edit rng))
+  @keep(one_of(["D.S.", "D.C.", "d.s."], edit rng) + one_of(gaps, edit rng))
   @keep(one_of(["to", "To"], edit rng) + one_of(gaps, edit rng))
   if rng.below(4) == 0 {
     @keep(one_of(["letter", "Letter"], edit rng) + one_of(gaps, edit rng))
@@ -142,7 +140,7 @@ fn Song.add_jump(edit self, edit rng: Rng, has_bars: Bool) {
   match rng.below(6) {
     0 => @keep("Coda")
     1 => @add_brackets(edit rng)
-    else => @add_name(edit rng, is_cue_open)
+    else => @add_name(edit rng)
   }
 
   if is_optional { @keep(")") }
@@ -154,7 +152,8 @@ fn Song.add_cue(edit self, edit rng: Rng) {
     word = one_of(names + chords_as_names + signs, edit rng)
     if word.has('(') or word.has('[') { continue }
     @change(one_of(["", "", "<?>", "<!>"], edit rng), "")
-    @keep(one_of(gaps + [", ", ": "], edit rng) + word)
+    @keep(one_of(gaps + [", ", ": "], edit rng))
+    if chords_as_names.has(word) { @mark(word) } else { @keep(word) }
   }
 
   @change(one_of([")", "<?>)"], edit rng), ")")
@@ -231,7 +230,7 @@ fn Song.add_beats(edit self, edit rng: Rng, has_bars: Bool) {
     match rng.below(10) {
       0..=2 => @keep(one_of(signs, edit rng))
       3 => @add_brackets(edit rng)
-      4 => @add_jump(edit rng, has_bars)
+      4 => @add_jump(edit rng)
       5 if has_bars => @add_cue(edit rng)
       else => @add_symbol(edit rng)
     }

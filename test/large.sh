@@ -38,6 +38,7 @@ expect_exit_after 1 '[F7]'
 expect_exit_after 0 ' (break)'
 expect_exit_after 1 ' (break'
 expect_exit_after 1 '[ (on F7)]'
+expect_exit_after 1 ' (b9) C7'
 
 # A cue may have any number of words, and a word any number of marks.
 { printf '| C7 ('; repeat 'stop<?> ' 200000; repeat 'go<?>' 200000; echo ') F7'; } > cue
