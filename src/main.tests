@@ -335,6 +335,36 @@ test "the old key is never guessed" with scenarios {
   })
 }
 
+test "--key refuses a heading that it only partly understands, and names its line" with scenarios {
+  (command, input, place) = each(
+    ("chart --key F", "Key: B b (medium swing)\n| Bb | F7 |\n", "line 1"),
+    ("notes --key F", "Title: Second Line\nKey of Bb.\n| Bb | F7 |\nKey of Eb\n| Eb |\n", "line 2"),
+    ("chart --from Bb --key F", "Original key: D\nKey: C\n| C | G7 |\n", "line 1"),
+    ("chart --from Bb --key F", "Concert key: Bb\n| C | G7 |\n", "line 1"),
+  )
+
+  with_tool(() => {
+    ran = run_command(command, input: input)
+    expect ran.exit_code == 2 and ran.stdout == "" and ran.stderr.contains(place)
+  })
+}
+
+test "--key takes a heading among other fields, and looks at no later one" with scenarios {
+  top = "# Key: ask the singer\nTitle: The Key of Life\nMedium swing  "
+  input = "{top}Key: D minor  4/4  Tempo: 120\n| Dm | A7 |\nKey: F (shout)\n| F |\n"
+  stdout = "{top}Key: A minor  4/4  Tempo: 120\n| Am | E7 |\nKey: C (shout)\n| C |\n"
+  with_tool(() => {
+    expect run_command("chart --key Gm --to Bb", input: input) == CommandResult { stdout }
+  })
+}
+
+test "concert is marked just before a key's label, as it is after the key" with scenarios {
+  with_tool(() => {
+    ran = run_command("chart --to Bb", input: "Concert key: Bb\n")
+    expect ran.stdout == "Concert<?> key: C\n" and ran.exit_code == 1
+  })
+}
+
 test "a malformed key, or a key with spell, is a wrong command line" with scenarios {
   command = each("chart --key H", "notes --key Bbb", "chart --key", "spell C --key F")
   with_tool(() => {
