@@ -33,3 +33,93 @@ test "a major tune can't be made minor, or a minor one major" {
   expect find("Key: C\nKey: Cm", :c, key_of("Gm")) fails :other_mode(_, _)
   expect find(each("Key: Cm", "Key: C minor"), :c, key_of("G")) fails :other_mode(_, _)
 }
+
+// The parts of a heading, each with whether it leaves the old key sure.
+const labels: List<(Text, Bool)> = [
+  ("Key: ", true),
+  (" KEY of ", true),
+  ("key:", true),
+  ("Key<?>: ", true),
+  ("Key: 4/4 ", true),
+  ("Medium swing  Key: ", true),
+  ("Medium swing\tKey: ", true),
+  ("Tempo: 120 Key: ", true),
+  ("Low-key: slow, Key: ", true),
+  ("Key ", false),
+  ("Key - ", false),
+  ("Key=", false),
+  ("Key of my heart  Key: ", false),
+  ("Key: minor ", false),
+  ("Key: [concert] ", false),
+  ("Key:\n", false),
+  ("Keys: ", false),
+  ("Slow  KEYS: ", false),
+  ("Original key: ", false),
+  ("Café\u{a0}key: ", false),
+  ("Concert<?> key: ", false),
+  ("Concert  key: ", false),
+  ("Title: Blues  Key: ", false),
+  ("[Key: ] ", false),
+  ("**Key:** ", false),
+  ("\{key: ", false),
+  ("| % | Key<?>: ", false),
+]
+
+const modes: List<(Text, Bool)> = [
+  ("", false),
+  (" Major", false),
+  (" maj.", false),
+  (" (M)", false),
+  ("m", true),
+  (" minor", true),
+  (" (min.)", true),
+  (" m<?>", true),
+]
+
+const endings: List<(Text, Bool)> = [
+  ("", true),
+  (", 4/4 ♩=120", true),
+  ("  Tempo: slow, in 2", true),
+  (" Lead-in:", true),
+  (" | B flat |", true),
+  (" :| minor", true),
+  (" b (medium swing)", false),
+  (" b  Tempo: 120", false),
+  (" b: slow and easy", false),
+  (" #m", false),
+  (" [♭]", false),
+  (" 𝄫", false),
+  ("-flat", false),
+  (" blues", false),
+  (" [minor]", false),
+  (" [concert]", false),
+  (" (slow) | % |", false),
+  (", minor", false),
+  (", minor: slow and easy", false),
+  (" harmonic minor", false),
+  (" / G", false),
+  (" maj7", false),
+  (" Time signature: 4/4", false),
+  (" à", false),
+]
+
+test "the first heading gives the old key if all of it is understood, and is refused otherwise" {
+  (label, is_label_sure) = each(labels)
+  for (mode, is_minor) in modes {
+    for (ending, is_ending_sure) in endings {
+      (root, m) = if is_minor { ("Eb", "m") } else { ("B", "") }
+      heading = label + root + mode + ending
+      chart = "# Key: A{m}\nMonkey: A{m}  Keyboard: the Key of D\n{heading}\nKey: G{m}"
+      if is_label_sure and is_ending_sure {
+        expect (heading, find(chart, :c, key_of("F{m}"))) == (heading, change(root, "F"))
+      } else {
+        expect (heading, refusal(chart, key_of("F{m}")).contains("line 3")) == (heading, true)
+      }
+    }
+  }
+}
+
+fn refusal(chart: Str, new_key: Key) -> Text {
+  _ = find(chart, :c, new_key) catch reason { return "{reason}" }
+  "it wasn't refused"
+}
