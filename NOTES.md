@@ -2,8 +2,11 @@
 
 ## Open questions about the spec
 
-- **Should `Key: B [minor]` be minor?** Square brackets hold section names, so it's major, and rule 16
-  is taken to be about round ones.
+- **Should `--key` refuse more than the three conditions for a heading ask?** It does, to keep rule 18,
+  if a word stands between the heading and its key, as in `Key: minor A` and `Key: [concert] Bb`, or
+  if `concert` comes before the heading with a wider gap than one space.
+- **Is `Low-key:` a heading for `--key`?** It isn't, and nor is `Monkey:`, since `Key` has to be a word
+  by itself. After any sign but such a hyphen it is one, as in `{key: F}`.
 - **Should `Key: B M` be respelled as `Key: B major` is?** It's major, but the trumpet gets `C# M`,
   and not `Db M`.
 
@@ -30,6 +33,7 @@
 16. Round brackets or a full stop on the word for minor never change the name that its key gets.
 17. A chord in a cue never stays in the old key without a mark, unless it could be a section name, or
     is `Do` or `Go`.
+18. `--key` never passes over a heading, or starts from one that it only partly understood.
 
 ## Other rules
 
@@ -63,17 +67,18 @@ Keys:
 
 - A key is minor if its symbol has a minor 3rd, or if `minor`, `min`, `mi` or `m` comes next. That
   word may be in round brackets or end a sentence, and capitals don't matter, except that `M` is
-  major. Any other key is major.
+  major. Any other key is major, even `Key: B [minor]`.
 - A key is in doubt if it's marked, or if a word after it is marked for changing its meaning, as in
   `Key: E flat` or `Key: E b`. Such a word is marked in a cue too. A word after a bar line isn't about
   the key.
 - A key that's inside a cue, as in `Key: (f minor) | Fm |`, is in doubt, and isn't transposed.
 - `--key` takes a key at concert pitch: a capital from `A` to `G`, at most one `#` or `b`, and `m` if
   it's minor. Anything else is a wrong command line, and so is `--key` with `spell`.
-- The old key is the first that the chart names, read for the `--from` horn. Every chord, bass note
+- The old key is that of the chart's first heading, read for the `--from` horn. Every chord, bass note
   and key moves by the interval from it to the new key, in letter and in pitch, wherever it stands.
-- If the chart names no key, or its first is in doubt, or just one of the old and new keys is minor,
-  `--key` prints nothing, says why, and exits with 2.
+- A label ends a heading only if it couldn't be the rest of the key, so `--key` refuses
+  `Key: B b: slow`. Marks from an earlier run make no difference to a heading.
+- Whenever `--key` refuses a chart, it prints nothing, says why, and exits with 2.
 
 Respelling:
 
@@ -118,7 +123,8 @@ Charts:
   brackets. If it has an unclosed one, it's marked as unreadable, to keep rule 3.
 - The word `letter` is passed over after `D.S. to` or `D.C. to`, so the next word names the section.
 - `notes` doesn't list the key. Prose may follow it, but `flat`, `sharp` and `concert` are marked
-  there, since they change its meaning.
+  there, since they change its meaning. So is `concert` just before a `key:` that names a key, though
+  chords are still respelled by that key.
 - After the label `Key:`, the next word is the key even if it can't be read, and then it's marked.
   That label and `Key of` name the key on a line with bar lines too.
 - A line may name several keys. `Key` has to be a word by itself, so `Low-key:` names none.

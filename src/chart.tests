@@ -261,6 +261,19 @@ test "a word that would change the key's meaning is marked" {
   expect for_trumpet("Key: E {word}, nice and slow").output == "Key: F# {word}<?>, nice and slow"
 }
 
+test "concert is marked just before a key's label, once" {
+  (start, end) =
+    each(("Concert", " key:"), ("Slow, in CONCERT", "\tKEY: "), ("Form: A concert", " key: "))
+  for mark in ["", "<?>"] {
+    expect for_trumpet("{start}{mark}{end}Bb").output == "{start}<?>{end}C"
+  }
+}
+
+test "concert isn't marked further from a key, or where none is transposed" {
+  chart = each("Concert piece  Key: F", "Disconcert key: F", "Concert key: ask", "[Concert key: B]")
+  expect for_trumpet(chart) == Report { output: chart.replace("F", "G") }
+}
+
 test "a minor key is respelled as a minor key" {
   expect rewrite("Key: B minor\n| Bm |", Part { to: :b_flat, respell: true }).output
     == "Key: C# minor\n| C#m |"
@@ -637,10 +650,21 @@ fn in_key(chart: Str, new_key: Key, part: Part = Part {}) -> Report {
 
 test "a generated chart that's moved up a tone reads as the trumpet's part did" {
   for_many_songs(song => {
-    up_a_tone = Key { tonic: Note(:b, -1), is_minor: song.is_minor else false }
-    report = in_key("{song.concert}\nKey: Ab", up_a_tone)
-    expect without_padding(report.output) == without_padding("{song.trumpet}\nKey: Bb")
+    report = in_key("Key: Ab\n{song.concert}", Key { tonic: Note(:b, -1) })
+    expect without_padding(report.output) == without_padding("Key: Bb\n{song.trumpet}")
     expect report.has_marks == song.has_marks
+  })
+}
+
+test "a generated chart is moved from its own key, unless it has a heading that's unclear" {
+  for_many_songs(song => {
+    up_a_tone = Key { tonic: Note(:b, -1), is_minor: song.is_minor else false }
+    change = key_change.find("{song.concert}\nKey: Ab", :c, up_a_tone) catch :unclear(line_number) {
+      expect song.concert.lines()[line_number - 1].lower_ascii().contains("key")
+      return
+    }
+
+    expect change == key_change.KeyChange { from: Note(:a, -1), to: up_a_tone.tonic }
   })
 }
 

@@ -9,8 +9,8 @@ test "a chord and its bass move by the interval between the keys, in letter and 
   expect symbol.parse(given).map(chord => change("E", "F").apply(chord).name(:standard)) == moved
 }
 
-test "the old key is the first that the chart names" {
-  chart = "# Key: A\nTitle: Blues  Key: B\n[Key: D]\n| G |\nKey of E  Key: G\nKey: H\nKey: Am"
+test "the old key is that of the chart's first heading" {
+  chart = "# Key: A\nTitle: Blues in B\n[D]\n| G |\nKey of E  Key: G\nKey: H\nKey: Am"
   expect find(chart, :c, key_of("F")) == change("E", "F")
 }
 
@@ -20,8 +20,9 @@ test "the old key is read for the horn that the chart was written for" {
 }
 
 test "a chart that names no key is refused" {
-  chart = each("", "| F7 | Bb7 | C7 |", "Key:", "Key of my heart", "Title: Blues  Key: F")
-  expect find(chart, :c, key_of("F")) fails :no_key
+  expect find(each("", "| F7 | Bb7 | C7 |", "# Key: F"), :c, key_of("F")) fails :no_key
+  chart = each("Key:", "Key of my heart", "Title: Blues  Key: F", "[Key: D]")
+  expect find(chart, :c, key_of("F")) fails :unclear(1)
 }
 
 test "a later key doesn't stand in for a first that's in doubt" {
@@ -110,7 +111,10 @@ test "the first heading gives the old key if all of it is understood, and is ref
       (root, m) = if is_minor { ("Eb", "m") } else { ("B", "") }
       heading = label + root + mode + ending
       chart = "# Key: A{m}\nMonkey: A{m}  Keyboard: the Key of D\n{heading}\nKey: G{m}"
-      if is_label_sure and is_ending_sure {
+
+      // Among bar lines, only a label or a "Key of" that starts the line names a key.
+      starts_line = label.trim_start().lower_ascii().starts_with("key") and label.ends_with(" ")
+      if is_label_sure and is_ending_sure and (starts_line or not ending.has('|')) {
         expect (heading, find(chart, :c, key_of("F{m}"))) == (heading, change(root, "F"))
       } else {
         expect (heading, refusal(chart, key_of("F{m}")).contains("line 3")) == (heading, true)

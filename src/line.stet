@@ -64,6 +64,7 @@ pub fn read(text: Str) -> Line {
 
     var end = start + 1
     while end < all.size and not is_key_with_colon(all, end) { end += 1 }
+    if start > 0 { line.mark_concert() }
     stretch = judge(copy all[start..end])
     line.pieces.extend(stretch.pieces)
     line.passed_over = line.passed_over else stretch.passed_over
@@ -147,7 +148,7 @@ fn find_name(all: [Piece], at: Int) -> Int? {
 }
 
 // The piece after this one, past any blanks and opening round brackets.
-fn find_next(all: [Piece], at: Int) -> Int? {
+pub fn find_next(all: [Piece], at: Int) -> Int? {
   skipped = try all[at + 1..].find_where(piece => piece.text != "(" and not piece.text.is_blank())
   at + 1 + skipped
 }
@@ -259,14 +260,31 @@ fn changes_key(word: Str) -> Bool {
   key_changers.has(bare) or names_in(bare).any(name => key_changers.has(name))
 }
 
+// "Concert key: Bb" would be false once transposed, so its first word gets marked. This is called
+// when the pieces reach as far as the "key:".
+fn Line.mark_concert(edit self) {
+  claim pieces.joined(@pieces) == pieces.joined(old @pieces)
+
+  at = @pieces.find_last_where(piece => not piece.text.is_blank()) else return
+  if ends_with_concert(marks.remove(@pieces[at].text)) { @pieces[at].kind = :word }
+}
+
+pub fn ends_with_concert(text: Str) -> Bool { is_keyword(split_last_word(text).1, "concert") }
+
+// Splits off the letters that end the text, if any do.
+pub fn split_last_word(text: Str) -> (Str, Str) {
+  unicode.split_suffix_where(text, c => unicode.is_letter(c))
+}
+
 const whole_line_labels: List<Text> = ["title", "composer", "arranger"]
 
 fn is_kept_whole(text: Str) -> Bool {
-  trimmed = unicode.trim(text)
-  trimmed.starts_with("#")
-    or (trimmed.cut(':') is (label, some(_))
+  is_comment(text)
+    or (unicode.trim(text).cut(':') is (label, some(_))
       and whole_line_labels.any(known => is_keyword(label, known)))
 }
+
+pub fn is_comment(text: Str) -> Bool { unicode.trim(text).starts_with("#") }
 
 // Capitals don't matter, and nor does a mark from an earlier run.
 fn is_keyword(word: Str, keyword: Str) -> Bool { marks.remove(word).equals_no_case_ascii(keyword) }
@@ -274,8 +292,11 @@ fn is_keyword(word: Str, keyword: Str) -> Bool { marks.remove(word).equals_no_ca
 // A label is a line's first word, if a colon follows it, as in "Intro: C7".
 fn find_label(all: [Piece]) -> Int? {
   at = try all.find_where(piece => not piece.text.is_blank())
-  has_colon = all.get(at + 1)?.text == ":" and (all.get(at + 2)?.text.is_blank() else true)
-  if all[at].kind == :word and has_colon { at } else { none }
+  if all[at].kind == :word and has_label_colon(all, at) { at } else { none }
+}
+
+pub fn has_label_colon(all: [Piece], at: Int) -> Bool {
+  all.get(at + 1)?.text == ":" and (all.get(at + 2)?.text.is_blank() else true)
 }
 
 type Likeness =

@@ -326,6 +326,11 @@ test "the old key is never guessed" with scenarios {
     ("Gm", "| H7 |\nKey: C\n", "the chart's key, C, is major, but Gm is minor"),
     ("F", "Key: E flat\n| Eb | Bb7 |\nKey: F\n| F |\n", "the key \"E\" on line 1 is in doubt"),
     ("F", "Key: E (flat) | Eb |\n", "the key \"E\" on line 1 is in doubt"),
+    (
+      "F",
+      "\nKey: Bb blues\n",
+      "the heading on line 2 is unclear, so put just the key there, as in \"Key: Bb\"",
+    ),
     ("F", "Key: (e flat) | Eb |\nKey: G\n", "the key \"e\" on line 1 is in doubt"),
   )
 

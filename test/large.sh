@@ -64,3 +64,8 @@ repeat 'Key: E Ab7 Key: F G#7 ' 100000 > changes
 "$PROGRAM" chart changes --key E --respell > out
 repeat 'Key: E G#7 Key: F Ab7 ' 100000 | cmp - out
 [ "$("$PROGRAM" notes changes --key E --respell | wc -l)" -eq 2 ]
+
+# A heading may come after any number of labels, and be followed by any number of words for major.
+{ repeat 'Low-key: slow ' 200000; printf ' Key: Bb'; repeat ' major' 200000; echo; } > heading
+"$PROGRAM" chart heading --key F > out
+sed 's/Key: Bb/Key: F/' heading | cmp - out
