@@ -7,8 +7,6 @@
   if `concert` comes before the heading with a wider gap than one space.
 - **Is `Low-key:` a heading for `--key`?** It isn't, and nor is `Monkey:`, since `Key` has to be a word
   by itself. After any sign but such a hyphen it is one, as in `{key: F}`.
-- **Should `Key: B M` be respelled as `Key: B major` is?** It's major, but the trumpet gets `C# M`,
-  and not `Db M`.
 
 ## Rules that must always hold
 
@@ -87,7 +85,8 @@ Respelling:
   gives the chord fewer accidentals, and a tie keeps the nearer name. In a contradictory chord only
   the root counts.
 - A key that's minor because of the word after it, as in `Key: B minor`, `Key: B (minor)` and
-  `Key: B minor.`, is respelled as the root of `Bm` would be.
+  `Key: B minor.`, is respelled as the root of `Bm` would be. `Key: B M` is respelled as
+  `Key: B major` is.
 - Any other chord is named from the last key before it, as that key is written in the part, by the
   first of these that fits:
   1. A root on a white key gets its natural name.

@@ -193,7 +193,7 @@ fn arrange(word: Piece, part: Part, home: Key?) -> Marked {
 // A key is respelled by itself, and a chord by the key that it's in, if that's known.
 fn guide_for(word: Piece, home: Key?) -> Guide {
   if word.is_key {
-    return if word.is_spelled_as_minor { :minor_chord } else { :own_notes }
+    return if word.is_called_minor { :minor_chord } else { :own_notes }
   }
 
   if home is some(known) { :in_key(known) } else { :own_notes }

@@ -295,9 +295,9 @@ test "brackets or a full stop on the word for minor never change the name that i
   }
 }
 
-test "a major key is respelled as a major chord is, unless a bare M follows it" {
+test "a major key is respelled as a major chord is" {
   expect rewrite("Key: B (major)\nKey: B (M)\nKey: B M", Part { to: :b_flat, respell: true }).output
-    == "Key: Db (major)\nKey: Db (M)\nKey: C# M"
+    == "Key: Db (major)\nKey: Db (M)\nKey: Db M"
 }
 
 fn respelled(chart: Str) -> Text { rewrite(chart, Part { respell: true }).output }
@@ -329,7 +329,8 @@ test "a symbol that gets one name in two keys is listed once" {
 }
 
 test "every key has the same root as its own chord, for every horn, respelled or not" {
-  (mode, quality) = each(("", ""), (" major", ""), ("m", "m"), (" minor", "m"), (" Min", "m"))
+  (mode, quality) =
+    each(("", ""), (" major", ""), (" M", ""), ("m", "m"), (" minor", "m"), (" Min", "m"))
   part = Part { to: each(Horn.all), respell: each(false, true) }
   for letter in "ABCDEFG".chars {
     for root in ["{letter}b", "{letter}", "{letter}#"] {

@@ -193,15 +193,9 @@ fn Line.find_key(edit self) -> Int? {
 
   at = try @pieces.find_where(piece => piece.kind is :word | :bar)
   if @pieces[at].kind != :word { return none }
-  mode = @pieces[at + 1..].first_where(piece => not piece.text.is_blank())
-  is_called_minor = find_next(@pieces, at) is some(next) and says_minor(@pieces[next].text)
-  @pieces[at] = Piece {
-    ..@pieces[at],
-    is_key: true,
-    is_called_minor,
-    is_spelled_as_minor: is_called_minor or mode?.text == "M",  // NOTES.md asks about the M.
-  }
-
+  @pieces[at].is_key = true
+  @pieces[at].is_called_minor =
+    find_next(@pieces, at) is some(next) and says_minor(@pieces[next].text)
   at
 }
 

@@ -412,6 +412,35 @@ test "a key that a word makes minor is named as minor, and its chords follow it"
   })
 }
 
+test "the marks on cues and headings leave keys and chords to be respelled" with scenarios {
+  input = """
+    Key: Bb (concert) | Bb |
+
+    | C7 (b9) | Cm (maj7) | F (2 bars) | % (4) |
+
+    Key: B (minor) | Bm |
+    Concert key: F
+    Key: B M
+    | B | E |
+
+    """
+  stdout = """
+    Key: C (concert<?>) | C |
+
+    | D7 (b9<?>) | Dm (maj7<?>) | G (2 bars) | % (4) |
+
+    Key: C# (minor) | C#m |
+    Concert<?> key: G
+    Key: Db M
+    | Db | Gb |
+
+    """
+  with_tool(() => {
+    ran = run_command("chart --to Bb --respell", input: input)
+    expect ran.stdout == stdout and ran.exit_code == 1 and ran.stderr.contains("maj7")
+  })
+}
+
 test "a new key is respelled for the horn, and its chords follow it" with scenarios {
   input = "Key: Bb\n| Bb7 | Eb7 Eo7 | Bb/F G7 | Cm7 F7 |\n"
   with_tool(() => {

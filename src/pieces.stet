@@ -13,7 +13,6 @@ pub data Piece {
   text: Str,
   is_key: Bool = false,  // whether it's the Bb of "Key: Bb", which is transposed but not played
   is_called_minor: Bool = false,  // whether it's the B of "Key: B minor" or "Key: B (minor)"
-  is_spelled_as_minor: Bool = false,  // whether it's respelled as Bm is
   is_changed: Bool = false,  // whether it's the E of "Key: E flat"
   changes_key: Bool = false,  // whether it's the flat of "Key: E flat"
   is_in_cue: Bool = false,  // whether it's a word of a cue, such as "(2nd time only)"
