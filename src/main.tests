@@ -165,6 +165,14 @@ test "section names in a form or after a jump aren't transposed" with scenarios 
   })
 }
 
+test "a word or a cue doesn't send a jump to another section" with scenarios {
+  input = "| Bb7 | D.S. to section A |\n\n| F7 (D.C. to the B) C7 | D.S. (no repeat) to A\n"
+  stdout = "| C7 | D.S. to section A |\n\n| G7 (D.C. to the B) D7 | D.S. (no repeat) to A\n"
+  with_tool(() => {
+    expect run_command("chart --to Bb", input: input) == CommandResult { stdout }
+  })
+}
+
 test "a chord in a form or after a jump keeps its one mark on the way back" with scenarios {
   head = "Form: Bb<?> blues\n[Vamp on Gm7<?>]\n"
   input = "{head}Form: | Am7 | D7 | D.S. to Eb<?>\n"
