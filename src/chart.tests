@@ -508,6 +508,34 @@ test "every section's name is the same in every horn's part" {
   }
 }
 
+const jump_starts: List<Text> = ["D.S.", "d.c.", "D.S.,", "(D.C.)", "[D.S.]"]
+const before_to: List<Text> = ["", "al Coda", "(no repeat)", "x2", "[last time]", "(up to speed)"]
+const after_to: List<Text> = ["", "section", "the top of", "(slow)", "[part]", "2nd", "1)", "Coda,"]
+
+fn any_jump(edit rng: random.Rng) -> Text {
+  start = "{one_of(jump_starts, edit rng)} {one_of(before_to, edit rng)}"
+  "{start} {one_of(["to", "TO"], edit rng)} {one_of(after_to, edit rng)}"
+}
+
+test "a jump leads to the same section in every horn's part, however it's worded" {
+  part = Part { to: each(Horn.all), style: :jazz }
+  (f, c) = (rewrite("F7", part).output, rewrite("C", part).output)
+  var rng = random.new(1)
+  for _ in 0..3_000 {
+    section = one_of(["A", "G", "B2", "(C)", "[D]", "E4,"], edit rng)
+    jump = "{any_jump(edit rng)} {section}"
+    expect rewrite("| F7 {jump} | C |", part) == Report { output: "| {f} {jump} | {c} |" }
+    expect rewrite("{jump}\nC", part) == Report { output: "{jump}\n{c}" }
+    expect list_notes("| F7 {jump} | C |", part) == list_notes("F7 C", part)
+
+    // What follows the section's name may be a chord, so it's marked.
+    expect rewrite("| {jump} then C F7 |", part).output == "| {jump} then C<?> F7<?> |"
+    if not jump.contains("1)") {
+      expect rewrite("| ({jump}) C |", part) == Report { output: "| ({jump}) {c} |" }
+    }
+  }
+}
+
 test "any chord that stands where a section's name could is kept and marked, for every horn" {
   (before, after) = each(places)
   var rng = random.new(1)
