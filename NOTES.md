@@ -32,6 +32,7 @@
 17. A chord in a cue never stays in the old key without a mark, unless it could be a section name, or
     is `Do` or `Go`.
 18. `--key` never passes over a heading, or starts from one that it only partly understood.
+19. A jump leads to the same section in every horn's part.
 
 ## Other rules
 
@@ -105,7 +106,7 @@ Charts:
 - A cue may hold a colon, but no round or square bracket. It may come straight after any bar line,
   including `|:` and `|]`.
 - The words around a cue are read as they would be if it were no cue. So `(minor)` still makes a key
-  minor, and in `| D.S. to (intro) A |` the jump leads to the intro, and `A` is a chord.
+  minor, and in `| D.S. to (intro) A |` the `A` is a section's name.
 - Every `<?>` and `<!>` in a cue is dropped, wherever it stands, before its words are judged.
 - Brackets are taken as the end of a chord, and so as no cue, only after a chord that can be read.
   After a key, a section's name or `H7`, `(2)` and `(b9)` are cues.
@@ -118,9 +119,14 @@ Charts:
   lone `A.` or `Go!`.
 - A label's colon needs a space or the line's end after it, so the `Intro` of `Intro:C7` is marked.
   `Title:`, `Composer:` and `Arranger:` don't need one.
-- Capitals don't matter in `Form:`, `D.S. to` or the like. The word after `D.S. to` may be in round
-  brackets. If it has an unclosed one, it's marked as unreadable, to keep rule 3.
-- The word `letter` is passed over after `D.S. to` or `D.C. to`, so the next word names the section.
+- Capitals don't matter in `Form:`, `D.S. to` or the like. A word in a jump that has an unclosed
+  bracket is marked as unreadable, to keep rule 3.
+- Brackets hold a jump if they hold its `to`. So the `F` of `| D.S. (on to Coda) F |` is a chord, which
+  keeps rule 15, and `D.S. (up to speed) to A` still leads to A.
+- Each jump has a first section name of its own, so nothing in `D.S. to A, D.C. to B` is marked.
+- On a line with no bar line, a `Key:` in a jump still names a key. The jump goes on only after the
+  brackets that hold that key, as in `D.S. to (key: F) A`.
+- The words of a jump can make a line prose, as in `Do D.S. to the top`, but never make it music.
 - `notes` doesn't list the key. Prose may follow it, but `flat`, `sharp` and `concert` are marked
   there, since they change its meaning. So is `concert` just before a `key:` that names a key, though
   chords are still respelled by that key.

@@ -43,21 +43,45 @@ test "an earlier run's marks are judged again where a section's name could stand
   expect for_trumpet("Title<?>: C7") == Report { output: "Title<?>: C7" }
 }
 
-test "only the word after a jump names a section" {
-  expect for_trumpet("| D.S. to (A) A | D.C. to Coda A | D.S. to | A | to A |").output
-    == "| D.S. to (A) B | D.C. to Coda B | D.S. to | B | to B |"
+test "a jump ends at a bar line, and only its first section's name has no mark" {
+  expect for_trumpet("| D.S. to (A) A | D.C. to Coda A | D.S. to | A | to A | D.S. | to A |").output
+    == "| D.S. to (A) A<?> | D.C. to Coda A | D.S. to | B | to B | D.S. | to B |"
+  expect for_trumpet("| D.S. to [A] (or B) [C] to D |").output
+    == "| D.S. to [A] (or B<?>) [C<?>] to D<?> |"
+}
+
+test "a jump ends with the brackets that hold its to, and what's before that is music" {
+  chart = each(
+    "[D.S. to A] F",
+    "(F | D.C. to (the) A) F",
+    "| D.S. (on to Coda) F",
+    "| (D.S. to A) F to F",
+    "D.S. F to A",
+  )
+
+  expect for_trumpet(chart) == Report { output: chart.replace("F", "G") }
+}
+
+test "each jump names a section of its own" {
+  expect for_trumpet("| D.S. to A (D.C. to B) C D.C. to D |").output
+    == "| D.S. to A (D.C. to B) C<?> D.C. to D |"
+}
+
+test "a key is still a key in or after a jump, and doesn't hide its section" {
+  chart = each("D.S. to A  Key: F F7", "D.S. (key: F) to A", "D.S. to (new key: F minor) A")
+  expect for_trumpet(chart) == Report { output: chart.replace("F", "G") }
 }
 
 test "a jump passes over the word letter" {
   jump = each("D.S. to letter A", "d.c. TO Letter (B2)", "D.S. to (LETTER C)", "D.S. to letter [A]")
   expect for_trumpet(jump) == Report { output: jump }
-  expect for_trumpet("| F {jump} F |") == Report { output: "| G {jump} G |" }
-  expect for_trumpet("F {jump} {jump} F") == Report { output: "G {jump} {jump} G" }
+  expect for_trumpet("| F ({jump}) F |") == Report { output: "| G ({jump}) G |" }
+  expect for_trumpet("F {jump} {jump} F").output == "G {jump} {jump} F<?>"
 }
 
-test "letter is passed over only straight after a jump, and within its bar" {
+test "letter is passed over only after a jump, and within its bar" {
   expect for_trumpet("| D.S. to letter | A | letter A | D.S. to A letter A |").output
-    == "| D.S. to letter | B | letter<?> B | D.S. to A letter<?> B |"
+    == "| D.S. to letter | B | letter<?> B | D.S. to A letter A<?> |"
 }
 
 test "letter loses the mark that it used to get, and doesn't make a line prose" {
@@ -67,14 +91,21 @@ test "letter loses the mark that it used to get, and doesn't make a line prose" 
 }
 
 test "a jump that's written as prose stays prose" {
-  expect for_trumpet("D.S. to the A section") == Report {
-    output: "D.S. to the A section",
-    messages: ["line 1: taken as text, though \"A\" could be a chord"],
+  expect for_trumpet("D.S. to the A section") == Report { output: "D.S. to the A section" }
+  expect for_trumpet("Do D.S. to the top") == Report {
+    output: "Do D.S. to the top",
+    messages: ["line 1: taken as text, though \"Do\" could be a chord"],
   }
 }
 
+test "a jump's words don't make prose of a chord, or music of prose" {
+  expect for_trumpet("F D.S. to the A section") == Report { output: "G D.S. to the A section" }
+  expect for_trumpet("Then D.S. to A F7").output == "Then D.S. to A F7<?>"
+}
+
 test "a jump's word with an unclosed bracket is marked, so that it can't swallow a chord" {
-  expect for_trumpet("| D.S. to A( C7(b9) ) |").output == "| D.S. to A(<?> D7b9 ) |"
+  expect for_trumpet("| D.S. to A( C7(b9) ) |").output == "| D.S. to A(<?> C7(b9)<?> ) |"
+  expect for_trumpet("| (D.S. to A( x(y) ) C7(b9) ) |").output == "| (D.S. to A(<?> x(y) ) D7b9 ) |"
 }
 
 test "a cue with no chord in it is copied" {
@@ -107,7 +138,7 @@ test "a chord in square brackets is marked even in a cue" {
 }
 
 test "a cue after a jump or a key's label doesn't hide the next chord" {
-  start = each("| D.S. to (intro)", "| D.C. to (letter A)", "| (then D.S. to)", "Key: (slow)")
+  start = each("| (D.S. to (intro))", "| D.C. (to letter A)", "| (then D.S. to)", "Key: (slow)")
   expect for_trumpet("{start} A |") == Report { output: "{start} B |" }
   expect list_notes("{start} A |", Part {}) == Report { output: "A  A  A C# E\n" }
 }
@@ -489,6 +520,7 @@ const places: List<(Text, Text)> = [
   ("| % D.C. to ", " :|"),
   ("D.S. to letter ", ""),
   ("| % D.C. to LETTER ", " :|"),
+  ("| % D.C. al Fine to the top of section ", " :|"),
   ("Play it twice and then D.S. to ", ", nice and slow"),
   ("Form: ", ""),
   ("Form: Intro A ", " B Tag"),

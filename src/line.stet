@@ -5,6 +5,7 @@
 import scan
 import unicode
 import ./cues
+import ./jumps
 import ./marks
 import ./pieces { Piece }
 import ./symbol
@@ -48,7 +49,8 @@ pub fn read(text: Str) -> Line {
 
   if is_kept_whole(text) { return Line { pieces: [Piece { kind: :other, text }] } }
 
-  all = pieces.split(text)
+  var all = pieces.split(text)
+  jumps.keep(edit all)
   if has_bar(all) {
     // Cues come last, so that the "(minor)" or "(flat)" after a key still has its say.
     var line = judge(all)
@@ -79,7 +81,6 @@ fn judge(take all: List<Piece>) -> Line {
   claim pieces.joined(result.pieces) == pieces.joined(old all)
 
   var line = Line { pieces: all }, key_at: Int? = none
-  jumps = line.keep_jump_targets()
   if find_key_heading(line.pieces) is some(last) {
     line.keep_names(last + 1)
     key_at = line.find_key()
@@ -88,13 +89,13 @@ fn judge(take all: List<Piece>) -> Line {
     line.keep_names(if is_form { line.pieces.size } else { at + 1 })
   }
 
-  line.keep_if_prose(key_at, jumps)
+  line.keep_if_prose(key_at)
   if key_at is some(at) { line.find_key_changers(at) }
 
   line
 }
 
-fn Line.keep_if_prose(edit self, key_at: Int?, jumps: [Text]) {
+fn Line.keep_if_prose(edit self, key_at: Int?) {
   claim pieces.joined(@pieces) == pieces.joined(old @pieces)
 
   // The key is transposed whatever follows it, so it has no say in whether the rest is prose.
@@ -102,50 +103,18 @@ fn Line.keep_if_prose(edit self, key_at: Int?, jumps: [Text]) {
   if has_bar(rest) { return }
   words = rest.filter(piece => piece.kind == :word).map(piece => marks.remove(piece.text))
 
-  // A jump's target is no chord, but the "the" of "D.S. to the A section" still counts as prose.
-  if not is_prose(words + jumps.filter(word => likeness(word) == :english)) { return }
+  // The words of a jump are no chords, but the "the top" of "D.S. to the top" still counts as
+  // prose.
+  in_jumps = rest.filter(piece => piece.is_in_jump and not is_keyword(piece.text, "letter"))
+  if not is_prose(words) and not is_prose(words + in_jumps.map(piece => marks.remove(piece.text))) {
+    return
+  }
 
   @passed_over = words.first_where(word => holds_chord(word))
   @keep_prose(is_after_key: key_at is not none)
 }
 
-fn has_bar(all: [Piece]) -> Bool { all.any(piece => piece.kind == :bar) }
-
-// Takes the word after each "D.S. to" or "D.C. to" as a section's name, and returns those words.
-// The "letter" of "D.S. to letter A" is kept too, but passed over, so it doesn't count as prose.
-fn Line.keep_jump_targets(edit self) -> List<Text> {
-  claim pieces.joined(@pieces) == pieces.joined(old @pieces)
-
-  var targets = List<Text>()
-  for at in 0..@pieces.size {
-    var target = find_jump_target(@pieces, at) else continue
-    if is_keyword(@pieces[target].text, "letter") and find_name(@pieces, target) is some(next) {
-      @pieces[target].kind = :name
-      target = next
-    }
-
-    @pieces[target].kind = :name
-    targets.push(marks.remove(@pieces[target].text))
-  }
-
-  targets
-}
-
-// The word that a jump leads to, if one starts at this piece.
-fn find_jump_target(all: [Piece], at: Int) -> Int? {
-  if not (is_keyword(all[at].text, "d.s.") or is_keyword(all[at].text, "d.c.")) { return none }
-  to = try find_next(all, at)
-  if is_keyword(all[to].text, "to") { find_name(all, to) } else { none }
-}
-
-// The word after this piece, if it could be a section's name.
-fn find_name(all: [Piece], at: Int) -> Int? {
-  next = try find_next(all, at)
-  if all[next].kind != :word { return none }
-
-  // A word with an unclosed bracket needs its mark, or it could swallow a chord on the next run.
-  if all[next].text.count("(") > all[next].text.count(")") { none } else { next }
-}
+pub fn has_bar(all: [Piece]) -> Bool { all.any(piece => piece.kind == :bar) }
 
 // The piece after this one, past any blanks and opening round brackets.
 pub fn find_next(all: [Piece], at: Int) -> Int? {
@@ -172,7 +141,7 @@ fn find_key_heading(all: [Piece]) -> Int? {
 }
 
 // Whether "Key:" and then a chord symbol start at this piece.
-fn is_key_with_colon(all: [Piece], at: Int) -> Bool {
+pub fn is_key_with_colon(all: [Piece], at: Int) -> Bool {
   all[at].kind == :word
     and all.get(at + 1)?.text == ":"
     and is_keyword(all[at].text, "key")

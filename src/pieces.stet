@@ -16,6 +16,8 @@ pub data Piece {
   is_changed: Bool = false,  // whether it's the E of "Key: E flat"
   changes_key: Bool = false,  // whether it's the flat of "Key: E flat"
   is_in_cue: Bool = false,  // whether it's a word of a cue, such as "(2nd time only)"
+  is_in_jump: Bool = false,  // whether it's a name only because it follows a jump's "to"
+  is_after_target: Bool = false,  // whether it's the F of "D.S. to A F"
   is_before_letter: Bool = false,  // whether it's in brackets that run into a word, as in [F]saints
 }
 

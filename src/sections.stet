@@ -17,7 +17,7 @@ pub fn write(name: Piece) -> Marked {
   }
 
   claim if could_name_section(bare) {
-    (result.problem is not none) == name.is_before_letter
+    (result.problem is not none) == (name.is_before_letter or name.is_after_target)
   } else if symbol.parse(bare) is not none and bare != "Do" and bare != "Go" {
     result.problem is not none
   } else {
@@ -26,7 +26,7 @@ pub fn write(name: Piece) -> Marked {
 
   written = unmarked(name)
   is_doubtful = if is_section_letter(written) {
-    name.is_before_letter
+    name.is_before_letter or name.is_after_target
   } else {
     holds_chord(written)
   }
@@ -46,7 +46,7 @@ spec fn could_name_section(word: Str) -> Bool {
   (word.size == 1 or (word.size == 2 and '1' <= word[1] <= '4')) and 'A' <= word[0] <= 'G'
 }
 
-fn is_section_letter(word: Str) -> Bool { word.bytes is ['A'..='G'] | ['A'..='G', '1'..='4'] }
+pub fn is_section_letter(word: Str) -> Bool { word.bytes is ['A'..='G'] | ['A'..='G', '1'..='4'] }
 
 fn is_chord(word: Str) -> Bool {
   not is_section_letter(word) and word is not "Do" | "Go" and symbol.parse(word) is not none

@@ -11,6 +11,7 @@ pub data Song {
   has_marks: Bool = false,
   has_marked_symbol: Bool = false,  // whether any of `played` is marked
   is_minor: Bool? = none,  // whether its first key, if it has one, is Ab minor and not Ab major
+  sections_in_jump: Int? = none,  // how many the jump that's being written has named
 }
 
 const symbols: List<(Text, Text)> = [
@@ -31,15 +32,15 @@ const symbols: List<(Text, Text)> = [
 
 const signs: List<Text> = [
   "%", "%%", "/", "///", ".", "-", "--", "_", "=", "*", "~", "𝄎", "𝄋", "𝄌", "𝄐", "N.C.", "n.c.",
-  "N.C", "NC", "D.C.", "D.S.", "al", "Coda", "To Coda", "Fine", "FINE", "tacet", "2/2", "4/4",
-  "6/8", "12/8", "7/16", "1.", "12.", "x2", "3x", "(x4)", "[A]", "[ Très  doux ]", "[]",
+  "N.C", "NC", "D.C.", "D.S.", "al", "Coda", "Fine", "FINE", "tacet", "2/2", "4/4", "6/8", "12/8",
+  "7/16", "1.", "12.", "x2", "3x", "(x4)", "[A]", "[ Très  doux ]", "[]",
 ]
 
+const section_names: List<Text> = ["A", "G", "B2", "C1", "D3", "E4"]
+
 // What may stand where a section's name does. These are kept with no mark.
-pub const names: List<Text> = [
-  "A", "G", "B2", "C1", "D3", "E4", "Do", "Go", "Intro", "SOLO", "Entrée", "H7", "Gmim", "A'",
-  "Co-writer", "Dom's",
-]
+pub const names: List<Text> =
+  section_names + ["Do", "Go", "Intro", "SOLO", "Entrée", "H7", "Gmim", "A'", "Co-writer", "Dom's"]
 
 // These are kept too, but marked.
 pub const chords_as_names: List<Text> = [
@@ -109,7 +110,11 @@ fn Song.add_name(edit self, edit rng: Rng) {
   if rng.below(4) == 0 {
     @mark(one_of(chords_as_names, edit rng))
   } else {
-    @keep(one_of(names, edit rng))
+    name = one_of(names, edit rng)
+    named = @sections_in_jump else return @keep(name)
+    if not section_names.has(name) { return @keep(name) }
+    if named == 0 { @keep(name) } else { @mark(name) }
+    @sections_in_jump = named + 1
   }
 }
 
@@ -128,22 +133,24 @@ fn Song.add_brackets(edit self, edit rng: Rng) {
   @keep(one_of(["]", "]", " ]", "///]", " solo]"], edit rng))
 }
 
-fn Song.add_jump(edit self, edit rng: Rng) {
-  is_optional = rng.below(4) == 0
-  if is_optional { @keep("(") }
-  @keep(one_of(["D.S.", "D.C.", "d.s."], edit rng) + one_of(gaps, edit rng))
-  @keep(one_of(["to", "To"], edit rng) + one_of(gaps, edit rng))
-  if rng.below(4) == 0 {
-    @keep(one_of(["letter", "Letter"], edit rng) + one_of(gaps, edit rng))
+// Only brackets or a bar line end a jump, so a chord can't follow one that has no brackets.
+fn Song.add_jump(edit self, edit rng: Rng, has_bars: Bool) {
+  @keep(one_of(["D.S.", "D.C.", "d.s.", "D.S. al Coda"], edit rng) + one_of(gaps, edit rng))
+  @keep(one_of(["to", "To"], edit rng))
+  @sections_in_jump = 0
+
+  // With no bar line, more words would make prose of "A D.S. to Intro Solo".
+  for _ in 0..if has_bars { 1 + rng.below(3) } else { 1 } {
+    @keep(one_of(gaps, edit rng))
+    if rng.below(4) == 0 { @keep(one_of(["letter ", "Letter\t"], edit rng)) }
+    match rng.below(6) {
+      0 => @keep("Coda")
+      1 => @add_brackets(edit rng)
+      else => @add_name(edit rng)
+    }
   }
 
-  match rng.below(6) {
-    0 => @keep("Coda")
-    1 => @add_brackets(edit rng)
-    else => @add_name(edit rng)
-  }
-
-  if is_optional { @keep(")") }
+  @sections_in_jump = none
 }
 
 fn Song.add_cue(edit self, edit rng: Rng) {
@@ -225,12 +232,19 @@ fn Song.add_music(edit self, edit rng: Rng) {
 }
 
 fn Song.add_beats(edit self, edit rng: Rng, has_bars: Bool) {
+  // This would make a jump of any D.S. before it, so it comes first.
+  if rng.below(20) == 0 { @keep("To Coda ") }
   for at in 0..1 + rng.below(3) {
     if at > 0 { @keep(one_of(gaps, edit rng)) }
     match rng.below(10) {
       0..=2 => @keep(one_of(signs, edit rng))
       3 => @add_brackets(edit rng)
-      4 => @add_jump(edit rng)
+      4 if rng.below(2) == 0 => return @add_jump(edit rng, has_bars)
+      4 => {
+        @keep("(")
+        @add_jump(edit rng, has_bars)
+        @keep(")")
+      }
       5 if has_bars => @add_cue(edit rng)
       else => @add_symbol(edit rng)
     }

@@ -34,6 +34,8 @@ expect_exit_after 1 'C( '
 expect_exit_after 0 ']'
 expect_exit_after 0 ' D.S. to A'
 expect_exit_after 0 ' D.S. to letter A'
+expect_exit_after 0 ' D.S.'
+expect_exit_after 0 ' (D.S. to the A'
 expect_exit_after 1 '[F7]'
 expect_exit_after 0 ' (break)'
 expect_exit_after 1 ' (break'

@@ -1,0 +1,78 @@
+// Finds the jumps on a line, such as "D.S. (no repeat) to section A", and takes the words after
+// their "to" as names.
+import ./line
+import ./marks
+import ./pieces { Piece }
+import ./sections
+
+// How many brackets are open.
+type Depth = Int
+
+// What the pieces so far have begun, and at what depth. Each ends with the brackets that hold it.
+type Reader {
+  depth: Depth = 0,
+  jump: Depth? = none,     // the outermost jump whose "to" has been read
+  unnamed: Depth? = none,  // the latest jump, until it names its section
+  key: Depth? = none,      // a "Key:" inside a jump, which is read as on any other line
+  start: Depth? = none,    // a D.S. or D.C. that has no "to" yet, and so outlasts its brackets
+}
+
+pub fn keep(edit all: List<Piece>) {
+  claim pieces.joined(all) == pieces.joined(old all)
+
+  has_bar = line.has_bar(all)
+  var reader = Reader {}
+  for at in 0..all.size {
+    word = marks.remove(all[at].text)
+    if all[at].kind == :bar {
+      reader = Reader { depth: reader.depth }
+    } else if word is "(" | "[" {
+      reader.depth += 1
+    } else if word is ")" | "]" {
+      reader.close_bracket()
+    } else if word.equals_no_case_ascii("d.s.") or word.equals_no_case_ascii("d.c.") {
+      reader.start = reader.start else reader.depth
+    } else if reader.start is not none and word.equals_no_case_ascii("to") {
+      reader.begin_jump()
+    } else if reader.jump is not none and reader.key is none {
+      if not has_bar and line.is_key_with_colon(all, at) {
+        reader.key = reader.depth
+      } else {
+        reader.keep_name(edit all[at])
+      }
+    }
+  }
+}
+
+fn Reader.begin_jump(edit self) {
+  @jump = @jump else @depth
+  @unnamed = @depth
+  @key = none
+
+  // In "D.S. (up to speed) to A", the jump's own "to" is still to come.
+  if @start == @depth { @start = none }
+}
+
+fn Reader.close_bracket(edit self) {
+  if @depth == 0 { return }
+  if @jump == @depth { @jump = none }
+  if @unnamed == @depth { @unnamed = none }
+  if @key == @depth { @key = none }
+  if @start == @depth { @start = @depth - 1 }
+  @depth -= 1
+}
+
+fn Reader.keep_name(edit self, edit piece: Piece) {
+  claim piece.text == (old piece).text
+
+  // A word with an unclosed bracket needs its mark, or it could swallow a chord on the next run.
+  if piece.kind == :word and piece.text.count("(") <= piece.text.count(")") {
+    piece.kind = :name
+    piece.is_in_jump = true
+  }
+
+  if sections.is_section_letter(marks.remove(piece.text)) {
+    piece.is_after_target = @unnamed is none
+    @unnamed = none
+  }
+}
