@@ -173,6 +173,35 @@ test "a word or a cue doesn't send a jump to another section" with scenarios {
   })
 }
 
+test "Go to is a jump, and any other Go is a chord" with scenarios {
+  input = """
+    Go to Coda
+    | F7 | Go to A
+
+    | Bb7 | D.S. to section A | Go |
+
+    | F7 (D.C. to the B) C7 | D.S. (no repeat) to A
+
+    | D.S. to A F | C |
+
+    """
+  stdout = """
+    Go to Coda
+    | G7 | Go to A
+
+    | C7 | D.S. to section A | Adim |
+
+    | G7 (D.C. to the B) D7 | D.S. (no repeat) to A
+
+    | D.S. to A F<?> | D |
+
+    """
+  with_tool(() => {
+    ran = run_command("chart --to Bb", input: input)
+    expect ran.stdout == stdout and ran.exit_code == 1 and ran.stderr.contains("line 8")
+  })
+}
+
 test "a chord in a form or after a jump keeps its one mark on the way back" with scenarios {
   head = "Form: Bb<?> blues\n[Vamp on Gm7<?>]\n"
   input = "{head}Form: | Am7 | D7 | D.S. to Eb<?>\n"
