@@ -545,7 +545,12 @@ const before_to: List<Text> = ["", "al Coda", "(no repeat)", "x2", "[last time]"
 const after_to: List<Text> = ["", "section", "the top of", "(slow)", "[part]", "2nd", "1)", "Coda,"]
 
 fn any_jump(edit rng: random.Rng) -> Text {
-  start = "{one_of(jump_starts, edit rng)} {one_of(before_to, edit rng)}"
+  start = if rng.below(3) == 0 {
+    one_of(["Go", "go", "GO", "gO\t"], edit rng)
+  } else {
+    "{one_of(jump_starts, edit rng)} {one_of(before_to, edit rng)}"
+  }
+
   "{start} {one_of(["to", "TO"], edit rng)} {one_of(after_to, edit rng)}"
 }
 
@@ -634,6 +639,17 @@ test "a key's cue gets the marks that it would as prose, with no bar line" {
   for cue in ["({word})", "(in {word}, please)", "(slow) ({word})"] {
     alone = for_trumpet("Key: E {cue}")
     expect for_trumpet("Key: E {cue} | % |") == Report { ..alone, output: "{alone.output} | % |" }
+  }
+}
+
+test "Go to is read just as D.S. to is, wherever it stands" {
+  var rng = random.new(1)
+  for _ in 0..10_000 {
+    start = one_of(["", "F ", "| F7 ", "[A] ", "Intro: ", "Slow. ", "| ("], edit rng)
+    end = chart_from(List.filled_by(6, _ => u8(rng.below(256))))
+    usual = for_trumpet("{start}D.C. to {end}")
+    expect for_trumpet("{start}Go   to {end}")
+      == Report { ..usual, output: usual.output.replace("D.C.", "Go  ") }
   }
 }
 
