@@ -62,6 +62,11 @@ test "a jump ends with the brackets that hold its to, and what's before that is 
   expect for_trumpet(chart) == Report { output: chart.replace("F", "G") }
 }
 
+test "only a Go that's straight before to is a jump" {
+  expect for_trumpet("| go<?> to A | Go, to A | Go (to A) | Go % to A | Go | to A |").output
+    == "| go to A | Adim, to B | Adim (to A) | Adim % to B | Adim | to B |"
+}
+
 test "each jump names a section of its own" {
   expect for_trumpet("| D.S. to A (D.C. to B) C D.C. to D |").output
     == "| D.S. to A (D.C. to B) C<?> D.C. to D |"

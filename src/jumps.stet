@@ -1,5 +1,5 @@
-// Finds the jumps on a line, such as "D.S. (no repeat) to section A", and takes the words after
-// their "to" as names.
+// Finds the jumps on a line, such as "Go to Coda" and "D.S. (no repeat) to A", and takes the words
+// after their "to" as names.
 import ./line
 import ./marks
 import ./pieces { Piece }
@@ -14,7 +14,7 @@ type Reader {
   jump: Depth? = none,     // the outermost jump whose "to" has been read
   unnamed: Depth? = none,  // the latest jump, until it names its section
   key: Depth? = none,      // a "Key:" inside a jump, which is read as on any other line
-  start: Depth? = none,    // a D.S. or D.C. that has no "to" yet, and so outlasts its brackets
+  start: Depth? = none,    // a D.S., D.C. or Go with no "to" yet, which outlasts its brackets
 }
 
 pub fn keep(edit all: List<Piece>) {
@@ -23,16 +23,17 @@ pub fn keep(edit all: List<Piece>) {
   has_bar = line.has_bar(all)
   var reader = Reader {}
   for at in 0..all.size {
-    word = marks.remove(all[at].text)
+    word = all[at].text
     if all[at].kind == :bar {
       reader = Reader { depth: reader.depth }
     } else if word is "(" | "[" {
       reader.depth += 1
     } else if word is ")" | "]" {
       reader.close_bracket()
-    } else if word.equals_no_case_ascii("d.s.") or word.equals_no_case_ascii("d.c.") {
+    } else if could_start_jump(all, at) {
+      if all[at].kind == :word { all[at].kind = :name }  // Go would be a chord.
       reader.start = reader.start else reader.depth
-    } else if reader.start is not none and word.equals_no_case_ascii("to") {
+    } else if reader.start is not none and line.is_keyword(word, "to") {
       reader.begin_jump()
     } else if reader.jump is not none and reader.key is none {
       if not has_bar and line.is_key_with_colon(all, at) {
@@ -42,6 +43,17 @@ pub fn keep(edit all: List<Piece>) {
       }
     }
   }
+}
+
+// Nothing but blanks may stand between a Go and its "to".
+fn could_start_jump(all: [Piece], at: Int) -> Bool {
+  word = all[at].text
+  line.is_keyword(word, "d.s.")
+    or line.is_keyword(word, "d.c.")
+    or (line.is_keyword(word, "go")
+      and all[at + 1..] is [gap, next, ..]
+      and gap.text.is_blank()
+      and line.is_keyword(next.text, "to"))
 }
 
 fn Reader.begin_jump(edit self) {

@@ -250,7 +250,9 @@ fn is_kept_whole(text: Str) -> Bool {
 pub fn is_comment(text: Str) -> Bool { unicode.trim(text).starts_with("#") }
 
 // Capitals don't matter, and nor does a mark from an earlier run.
-fn is_keyword(word: Str, keyword: Str) -> Bool { marks.remove(word).equals_no_case_ascii(keyword) }
+pub fn is_keyword(word: Str, keyword: Str) -> Bool {
+  marks.remove(word).equals_no_case_ascii(keyword)
+}
 
 // A label is a line's first word, if a colon follows it, as in "Intro: C7".
 fn find_label(all: [Piece]) -> Int? {

@@ -30,8 +30,9 @@ test "prose has no chords" {
 }
 
 test "a possible chord in prose is noticed" {
-  expect chords("Go to the Mardi Gras") == []
-  expect read("Go to the Mardi Gras").passed_over == "Go"
+  expect chords("Go see the Mardi Gras") == []
+  expect read("Go see the Mardi Gras").passed_over == "Go"
+  expect read("Go to the Mardi Gras").passed_over is none
 }
 
 test "a line with no bar is music if it has an unmistakable chord, or mostly chords" {
