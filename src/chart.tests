@@ -663,7 +663,7 @@ const scraps: List<Text> = [
   " ", " ", " ", " ", "\n", "|", " | ", ":", "(", ")", "[", "]", "/", ",", "%", "<?>", "<!>", " C",
   " F#", " Bb", " E", "A", "G", "#", "b", "x", "m", "-", "+", "maj", "Δ", "o", "sus", "add", "no",
   "3", "5", "6", "7", "9", "13", "b5", "#5", "b9", "/E", "6/9", "(b9, #11)", " walk", "Key: ",
-  " D.S. to ", "Form: ", " Key:", "Key of ", "letter ",
+  " D.S. to ", "Form: ", " Key:", "Key of ", "letter ", " Go", " to ", " D.S. ",
 ]
 
 fn chart_from(choices: [u8]) -> Text {
@@ -720,6 +720,10 @@ test "so it does around cues, and what could almost be cues" {
 
 test "so it does if a stray mark in a cue hides a flat sign" {
   expect_round_trip("Key: x (to <?>b) C#] |", :c, :e_flat, :jazz)
+}
+
+test "so it does if a chord's own brackets are all that stop those around it from being a cue" {
+  expect_round_trip(each("13 (to  F#(o))-] |", "| (1. Gm7 C7(b9)) |"), :c, :e_flat, :jazz)
 }
 
 test "any text survives the round trip" (chart: Text) {
