@@ -726,6 +726,22 @@ test "so it does if a chord's own brackets are all that stop those around it fro
   expect_round_trip(each("13 (to  F#(o))-] |", "| (1. Gm7 C7(b9)) |"), :c, :e_flat, :jazz)
 }
 
+test "so it does for any chord, in any round brackets among bars" {
+  (before, after) = each(("(1. ", ")"), ("(or Gm7 ", " twice)"), ("(", ")"), ("(or (", "))"))
+  style = each(Style.all)
+  var rng = random.new(1)
+  for entry in dictionary.entries {
+    for change in dictionary.changes {
+      expect_round_trip(
+        "| {before}F{entry.written_with([change], edit rng)}{after} |",
+        :c,
+        :b_flat,
+        style,
+      )
+    }
+  }
+}
+
 test "any text survives the round trip" (chart: Text) {
   expect_round_trip(chart, :e_flat, :b_flat, :jazz)
 }
