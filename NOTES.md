@@ -108,6 +108,8 @@ Charts:
 - The words around a cue are read as they would be if it were no cue. So `(minor)` still makes a key
   minor, and in `| D.S. to (intro) A |` the `A` is a section's name.
 - Every `<?>` and `<!>` in a cue is dropped, wherever it stands, before its words are judged.
+- The `C7(b9)` of `| (or C7(b9)) |` is kept and marked, to keep rule 3. Written as `D7b9`, it would
+  make the brackets around it a cue. A chord that has brackets in both styles is transposed there.
 - Brackets are taken as the end of a chord, and so as no cue, only after a chord that can be read.
   After a key, a section's name or `H7`, `(2)` and `(b9)` are cues.
 - A line with no bar line is prose if most of its words are no kind of chord, and the rest could only

@@ -125,6 +125,11 @@ test "brackets that would end a symbol are still a cue, if they don't follow a c
     == Report { output: "{start.replace("C7", "D7")} (2) (b9) |" }
 }
 
+test "a chord is kept and marked only if rewriting it could make a cue" {
+  expect for_trumpet("| (1. Gm7 C7(b9)) | (1. C7(b9, #11)) | (Gm7 C7(b9)) |").output
+    == "| (1. Am7 C7(b9)<?>) | (1. D7(b9,#11)) | (Am7 D7b9) |"
+}
+
 test "a cue loses every old mark in one run, and its chords get one each" {
   marked = each("don't<?>, C9b9<!>", "don't<?><?>, C9b9", "don<?>'t,<?> <<?>!>C9b9")
   expect for_trumpet("| ({marked}) |").output == "| (don't, C9b9<?>) |"

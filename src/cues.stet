@@ -1,5 +1,6 @@
 // Finds the cues on a line with bar lines, such as "(break)" and "(2nd time only)".
 import ./marks
+import ./naming { Style }
 import ./pieces { Piece }
 import ./symbol
 
@@ -80,6 +81,33 @@ fn keep_one(edit all: List<Piece>, cue: Cue) {
 
 // The flat of "Key: E (flat)" stays a word, so that it's marked as unreadable.
 spec fn can_be_name(piece: Piece) -> Bool { piece.kind is :word | :name and not piece.changes_key }
+
+// The brackets of "(or C7(b9))" make no cue, but would if the chord were rewritten as D7b9, and
+// then it wouldn't transpose back (rule 3 in NOTES.md). So such a chord is taken as a name, and
+// marked.
+pub fn prevent_new(edit all: List<Piece>) {
+  claim pieces.joined(all) == pieces.joined(old all)
+
+  for open in 0..all.size {
+    if not can_open(all, open) { continue }
+    size = all[open + 1..].find_where(piece => {
+      piece.kind == :bar or piece.text is "(" | ")" | "[" | "]"
+    }) else continue
+
+    close = open + 1 + size
+    if all[close].text != ")" { continue }
+    for edit piece in all[open..close] {
+      if piece.kind == :word and could_lose_brackets(piece.text) { piece.kind = :name }
+    }
+  }
+}
+
+fn could_lose_brackets(word: Str) -> Bool {
+  word.has('(')
+    and symbol.parse(marks.remove(word)) is some(chord)
+    and chord.body is :playable(stack)
+    and Style.all.any(style => not naming.suffix(stack, style).has('('))
+}
 
 fn find(all: [Piece]) -> List<Cue> {
   claim every cue: Cue { result.has(cue) == is_cue(all, cue.open, cue.close) }

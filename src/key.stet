@@ -46,7 +46,7 @@ pub fn named_by(word: Piece) -> Key? {
   chord = try symbol.parse(marks.remove(word.text))
   :playable(stack) = chord.body else return none
 
-  // A key inside a cue is never transposed, so it may not be the key of the chords around it.
-  if word.is_changed or word.is_in_cue { return none }
+  // A key that's kept as a name, as one in a cue is, may not be the key of the chords around it.
+  if word.is_changed or word.kind == :name { return none }
   Key { tonic: chord.root, is_minor: stack.has(:minor_third) or word.is_called_minor }
 }

@@ -56,6 +56,7 @@ pub fn read(text: Str) -> Line {
     var line = judge(all)
     line.restore_suffixes()
     cues.keep(edit line.pieces)
+    cues.prevent_new(edit line.pieces)
     return line
   }
 
