@@ -310,6 +310,27 @@ test "Gx4 may be a repeat, so it's marked" with scenarios {
   })
 }
 
+test "a chord with a count or a word joined on is marked as a whole" with scenarios {
+  input = """
+    Co-writer: Sam
+    4xF7 2xBb7
+    [F7x2] [F7-vamp] [Bb/riff] [Ax2] [A-section]
+    | F#x4 | F7 x4 | Fxm7 |
+
+    """
+  stdout = """
+    Co-writer: Sam
+    4xF7<?> 2xBb7<?>
+    [F7x2<?>] [F7-vamp<?>] [Bb/riff<?>] [Ax2] [A-section]
+    | F#x4<?> | G7 x4 | G##m7 |
+
+    """
+  with_tool(() => {
+    ran = run_command("chart --to Bb", input: input)
+    expect ran.stdout == stdout and ran.exit_code == 1 and ran.stderr.contains("4xF7")
+  })
+}
+
 test "Cm7dim may be half-diminished, so it's marked" with scenarios {
   with_tool(() => {
     ran = run_command("chart --to Bb", input: "| Cm7dim | C-7° | Cm9dim | Cdim7 | Cm7b5 |\n")
