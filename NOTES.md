@@ -19,7 +19,7 @@
 6. A symbol that contradicts itself, or can't be read, is marked and never guessed at.
 7. The rest of my chart, such as its bars, repeats and titles, stays as I wrote it.
 8. A chord in square brackets or in a label never stays in the old key without a mark, unless it
-   could be a section name, or is `Do` or `Go`.
+   could be a section name, or is `Do` or `Go`, or a `Co` that's joined to a word or a count.
 9. Running a chart through again doesn't pile up marks.
 10. Section names are the same in every horn's part.
 11. After a change of key, every chord and bass note sounds the same distance from the key as it did
@@ -45,8 +45,9 @@ Symbols:
 - A root takes all the sharps or all the flats after its letter. So `Cb9` is a 9th chord on C-flat,
   `Cb5` and `Bbb5` are power chords, and C with a flat 5th is `C(b5)`. None gets a mark.
 - A natural sign straight after the root is unreadable, since `B♮7` could be `B7` or `Bmaj7`.
-- A letter, `x` and a number, with nothing more, is unreadable, since `Gx4` could be a repeat. That
-  includes `Fx7`, while `F##7`, `Fxm7` and `Fx6/9` are read.
+- A root, `x` and a number, with nothing more, is unreadable, since `Gx4` and `F#x4` could be repeats.
+  That includes `Fx7`, while `F##7`, `Fxm7` and `Fx6/9` are read.
+- A count that's joined to a chord is a number with `x`, `X` or `×` before or after it.
 - A note name is a capital letter. So `C7/b9` has a flat 9th, `C/9` is `Cadd9`, and `C/e`, `C/3` and
   `C/Bb7` are unreadable.
 - `-` and `+` straight after the root mean minor and augmented, except before a 5. `C7+` is `C7#5`.
@@ -139,8 +140,8 @@ Charts:
   their left lined up too. Tabs are taken to stop every 8 columns. Other spacing is kept, so chords
   above lyrics can drift a little.
 - Where a section's name could stand, a word that holds a chord among signs is marked as a whole, as
-  in `[Bb-Eb<?>]` and `[on Gm7.<?>]`, to keep rule 8. `Co-writer` isn't. In `[F G]saints`, both
-  letters are marked.
+  in `[Bb-Eb<?>]` and `[on Gm7.<?>]`, to keep rule 8. `Co-writer`, `Dom's` and `A/B/A` aren't. In
+  `[F G]saints`, both letters are marked.
 - Marks from an earlier run are dropped, and the symbols are judged again. Prose keeps its marks,
   and so does a section's name that has more than letters and digits, such as `A'<?>`.
 - A line ends at any of Unicode's line breaks, such as LF, CR or a form feed, and keeps its ending.

@@ -619,7 +619,8 @@ fn for_many_chords(try_chord: fn(Text)) {
     for root in ["C", "F", "F#", "Bb", "E♭", "Gx"] {
       for made in [List<Text>(), [one_of(dictionary.changes, edit rng)]] {
         chord = root + entry.written_with(made, edit rng) + one_of(["", "", "/A"], edit rng)
-        if not chord.has(' ') { try_chord(chord) }
+        is_repeat = chord.strip_prefix("Gx")?.parse_digits(10) is not none  // Gx6 is no chord.
+        if not chord.has(' ') and not is_repeat { try_chord(chord) }
       }
     }
   }

@@ -4,6 +4,7 @@
 // was.
 import scan
 import unicode
+import ./counts
 import ./cues
 import ./jumps
 import ./marks
@@ -292,6 +293,7 @@ fn likeness(word: Str) -> Likeness {
     return :chord
   }
 
+  if holds_counted_chord(word) { return :chord }
   if is_chord_in_any_case(word) { return :either }
   found = names_in(word)
   if found.is_empty() { return :wordless }
@@ -307,9 +309,20 @@ fn holds_chord(word: Str) -> Bool {
   symbol.parse(word) is not none or names_in(word).any(name => symbol.parse(name) is not none)
 }
 
+// Whether the word holds both a count and a chord, as 4xF7 and "4x(F)" do.
+fn holds_counted_chord(word: Str) -> Bool {
+  if not word.bytes.any(byte => byte.is_digit()) { return false }
+  var parts = names_in(word)
+  parts.push(word)
+  parts.any(part => counts.remove(part) != part)
+    and parts.any(part => symbol.parse(counts.remove(part)) is not none)
+}
+
 // The parts of a word that have letters, such as the Bb7 and the F#m of "*Bb7-F#m*".
 pub fn names_in(word: Str) -> List<Str> {
   unicode
-    .split_where(word, c => not (unicode.is_letter(c) or c.is_digit() or c is '#' | '♯' | '♭'))
+    .split_where(word, c => not is_in_name(c))
     .filter(name => name.chars.any(c => unicode.is_letter(c)))
 }
+
+pub fn is_in_name(c: Char) -> Bool { unicode.is_letter(c) or c.is_digit() or c is '#' | '♯' | '♭' }

@@ -47,9 +47,10 @@ spec fn Body.means(self, found: [Word]) -> Bool {
   }
 }
 
-// Gx4 may be G four times, and not a chord on G double sharp.
+// Gx4 and F#x4 may be G and F# four times, and not chords on a double or triple sharp.
 fn could_be_repeat(text: Str) -> Bool {
-  text.size > 2 and text[1] == 'x' and text.bytes[2..].all(byte => byte.is_digit())
+  (name, some(count)) = text.cut_last('x') else return false
+  not count.is_empty() and count.bytes.all(byte => byte.is_digit()) and note.parse(name) is not none
 }
 
 // Any other slash, as in C6/9, is part of the suffix.

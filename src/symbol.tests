@@ -72,6 +72,11 @@ test "an x is a double sharp, unless the symbol could be a letter and a count of
   }
 }
 
+test "so could a root with any accidentals, and a count" {
+  expect parse(each("F#", "F♯", "F##", "Fx", "F𝄪", "Bb") + each("x2", "x4", "x7", "x13")) is none
+  expect parse("F#xm7") == read("F###m7")
+}
+
 test "a contradictory suffix is kept as written, and clear of the root" {
   expect read("Cmin7sus4/G").name(:jazz) == "Cmin7sus4/G"
   expect read("CM7(b7)").name(:standard) == "CM7(b7)"

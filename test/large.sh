@@ -36,6 +36,7 @@ expect_exit_after 0 ' D.S. to A'
 expect_exit_after 0 ' D.S. to letter A'
 expect_exit_after 0 ' D.S.'
 expect_exit_after 0 ' (D.S. to the A'
+expect_exit_after 1 ' 4xF7'
 expect_exit_after 1 '[F7]'
 expect_exit_after 0 ' (break)'
 expect_exit_after 1 ' (break'
@@ -71,3 +72,7 @@ repeat 'Key: E G#7 Key: F Ab7 ' 100000 | cmp - out
 { repeat 'Low-key: slow ' 200000; printf ' Key: Bb'; repeat ' major' 200000; echo; } > heading
 "$PROGRAM" chart heading --key F > out
 sed 's/Key: Bb/Key: F/' heading | cmp - out
+
+# A name may have any number of words joined to it.
+{ printf '['; repeat 'A-riff(a)/' 200000; echo ']'; } > joined
+"$PROGRAM" chart joined --to Bb | cmp - joined
