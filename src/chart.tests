@@ -821,6 +821,10 @@ test "so it does for any chord, in any round brackets among bars" {
   }
 }
 
+test "so it does if a sign in a jump loses a mark" {
+  expect_round_trip("Go  D.S. to  (or :)4x<?>", :c, :e_flat, :jazz)
+}
+
 test "any text survives the round trip" (chart: Text) {
   expect_round_trip(chart, :e_flat, :b_flat, :jazz)
 }

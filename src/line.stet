@@ -105,15 +105,17 @@ fn Line.keep_if_prose(edit self, key_at: Int?) {
   if has_bar(rest) { return }
   words = rest.filter(piece => piece.kind == :word).map(piece => marks.remove(piece.text))
 
-  // The words of a jump are no chords, but the "the top" of "D.S. to the top" still counts as
-  // prose.
-  in_jumps = rest.filter(piece => piece.is_in_jump and not is_keyword(piece.text, "letter"))
-  if not is_prose(words) and not is_prose(words + in_jumps.map(piece => marks.remove(piece.text))) {
-    return
-  }
+  if not is_prose(words) and not is_prose(words + words_of_jumps(rest)) { return }
 
   @passed_over = words.first_where(word => holds_chord(word))
   @keep_prose(is_after_key: key_at is not none)
+}
+
+// These are no chords, but the "the top" of "D.S. to the top" still counts as prose. A sign
+// doesn't, even if an old mark made a word of it.
+fn words_of_jumps(all: [Piece]) -> List<Str> {
+  words = all.filter(piece => piece.is_in_jump).map(piece => marks.remove(piece.text))
+  words.filter(word => not is_keyword(word, "letter") and not pieces.is_sign(word))
 }
 
 pub fn has_bar(all: [Piece]) -> Bool { all.any(piece => piece.kind == :bar) }

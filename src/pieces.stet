@@ -133,7 +133,7 @@ fn eat_through_bracket(edit scanner: Scanner) -> Bool {
 }
 
 // Whether a word is one of the usual signs that stand among chords, such as %, N.C., 4/4, 1. or x2.
-fn is_sign(word: Str) -> Bool {
+pub fn is_sign(word: Str) -> Bool {
   word.chars.all(c => beat_marks.contains("{c}"))
     or directions.any(direction => word.equals_no_case_ascii(direction))
     or (word.cut('/') is (beats, some("2" | "4" | "8" | "16")) and is_number(beats))
