@@ -88,6 +88,7 @@ spec fn can_be_name(piece: Piece) -> Bool { piece.kind is :word | :name and not 
 pub fn prevent_new(edit all: List<Piece>) {
   claim pieces.joined(all) == pieces.joined(old all)
 
+  if not all.any(piece => piece.kind == :word and piece.text.has('(')) { return }
   for open in 0..all.size {
     if not can_open(all, open) { continue }
     size = all[open + 1..].find_where(piece => {

@@ -20,6 +20,7 @@ type Reader {
 pub fn keep(edit all: List<Piece>) {
   claim pieces.joined(all) == pieces.joined(old all)
 
+  if not all.any(piece => line.is_keyword(piece.text, "to")) { return }
   has_bar = line.has_bar(all)
   var reader = Reader {}
   for at in 0..all.size {

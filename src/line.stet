@@ -55,7 +55,6 @@ pub fn read(text: Str) -> Line {
   if has_bar(all) {
     // Cues come last, so that the "(minor)" or "(flat)" after a key still has its say.
     var line = judge(all)
-    line.restore_suffixes()
     cues.keep(edit line.pieces)
     cues.prevent_new(edit line.pieces)
     return line
@@ -86,6 +85,7 @@ fn judge(take all: List<Piece>) -> Line {
   if find_key_heading(line.pieces) is some(last) {
     line.keep_names(last + 1)
     key_at = line.find_key()
+    if has_bar(line.pieces) { line.restore_suffixes() }
   } else if find_label(line.pieces) is some(at) {
     is_form = is_keyword(line.pieces[at].text, "form") and not has_bar(line.pieces)
     line.keep_names(if is_form { line.pieces.size } else { at + 1 })
