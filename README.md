@@ -69,9 +69,11 @@ A chart is plain text, with chords between spaces or bar lines. These are kept a
 - a line that starts with `#`, `Title:`, `Composer:` or `Arranger:`
 - a line of prose with no bar line
 - cues among the bars, such as `(break)`
+- jumps, such as `Go to Coda`
 
-Every other word is taken as a chord, unless it stands where a section's name does. NOTES.md has the
-finer points.
+Every other word is taken as a chord, unless it stands where a section's name does. A chord with a
+count joined on, such as `4xF7` or `F#x4`, is unreadable, and its line is never prose. Write `F7 x4`.
+NOTES.md has the finer points.
 
 **Cues.** Write a cue in round brackets, anywhere on a line that has a bar line, as in
 `| F7 (break) | Bb7 | (2nd time only)`. All of these have to be so:
@@ -79,10 +81,12 @@ finer points.
 - The opening bracket starts the line, or comes straight after a blank or a bar line.
 - The first character inside is a small letter from `a` to `z`, or a digit.
 - The closing bracket is on the same line, with no other bracket or bar line between the two.
+- If the brackets follow a chord, past only blanks, they wouldn't make a symbol with `C` in front. So
+  the `(b9)` of `C7 (b9)` is no cue, and is marked. Write `C7(b9)`.
 
-`chart` copies a cue with no mark or warning, and drops any marks that an earlier run left in it.
-`notes` gives its words no rows. The one exception is that a chord in square brackets is still marked,
-as in `[Solo (on F7<?>)]`.
+Nothing in a cue is transposed, and `notes` gives it no rows. Its words are judged as those in square
+brackets are, so `(or F7<?>)` gets a mark, and `(go to A)` doesn't. A key's `(minor)` is a cue, but a
+word that changes the key's meaning, as in `(flat)` or `(concert)`, is marked as unreadable.
 
 Nothing else is a cue. `(F7)` is a chord, and `(Break)`, `F7(break)` and `(hold | it)` are marked. A
 line with no bar line has no cues, so `break` is marked if the whole line is `F7 (break)`.
@@ -90,24 +94,41 @@ line with no bar line has no cues, so `break` is marked if the whole line is `F7
 **Keys.** The key is transposed too. A chord symbol is the key if it follows `Key of` at the start of
 a line, or `Key:` anywhere on a line with no bar line, as in `Tempo: 120  Key: Bb`. What stands before
 `Key:` is judged as a line by itself. Square brackets and lines that are kept whole name no key.
+`concert` is marked after a key or just before `key:`, since transposing makes it false.
 
-**A new key.** `--key` moves every chord, bass note and key by the interval from the chart's first key
-to the new one. It never guesses. It prints nothing and says why if the chart names no key, if the
-first is in doubt, as `Key: E flat` is, or if just one of the two keys is minor.
+**A new key.** `--key` moves every chord, bass note and key by the interval from the old key to the
+new one. The old key comes from the chart's heading, which is the first word `Key` that starts a line,
+or `Key:` or `Keys:` anywhere, whichever comes first. Capitals don't matter, and only comments are
+skipped. `--key` prints nothing, and names the heading's line, unless all of these are so:
+
+- The heading names a key that isn't in doubt, as `Key: E flat` is, and no word stands between them.
+- It doesn't come straight after a letter and one space, as in `Original key: D`, or after `concert`.
+- After the key, up to the line's end, a bar line or a label such as `Tempo:`, there's no letter, sharp
+  or flat, apart from `major`, `maj`, `M` or the word that makes it minor. So `Key: Bb blues` is refused.
+
+It also refuses a chart with no heading, and a change in which just one of the two keys is minor.
 
 **Respelling by key.** With `--respell`, chords are named from the last key before them, as it's
 written in the part. So E has `G#7`, B-flat has `Gb7`, and C has `C#dim7`. `notes` gives a symbol a
 row for each name that it gets. `Key: B minor`, `Key: B (minor)` and `Key: B minor.` are all named as
 minor keys, so the trumpet gets `C#` for each.
 
+**Jumps.** `Go to` is a jump, in any capitals. So is `D.S.` or `D.C.`, if `to` follows before any bar
+line, as in `D.S. (no repeat) to section A`. A jump runs from its `to` up to a bar line, the line's
+end, or the end of brackets that hold it. So put brackets around one that has a chord after it in the
+bar, as in `| (D.S. to A) F7 |`.
+
 **Sections.** Four places hold section names: `[square brackets]`, a one-word label that starts a
-line, such as `Intro:`, the word after `D.S. to` or `D.C. to`, passing over `letter`, and a line
-labeled `Form:` that has no bar line. Nothing in them is transposed or restyled.
+line, such as `Intro:`, all that follows a jump's `to`, and a line labeled `Form:` that has no bar
+line. Nothing in them is transposed or restyled.
 
 - A letter from `A` to `G`, alone or with a digit from 1 to 4, is a section name, and gets no mark.
-  It's marked only if a letter comes straight after its closing bracket, as in `[F<?>]saints`.
+  It's marked only if a letter comes straight after its closing bracket, as in `[F<?>]saints`, or if
+  it isn't the first in its jump, as in `D.S. to A F<?>`.
 - Any other chord symbol is left as written and marked, as in `[F7<?>]` and `C7<?>:`. `notes` doesn't
   list it, and only warns.
+- So is a chord that's joined to a count, or by a sign to a word, as in `[F7x2<?>]` and `[Bb/riff<?>]`.
+  A section name or `Co` isn't, so `[Ax2]`, `[A-section]` and `Co-writer:` get no mark.
 - `Do`, `Go` and words that aren't chords get no mark.
 
 **Limits.** The text can't always settle what's meant, so check a part for these:
@@ -116,11 +137,16 @@ labeled `Form:` that has no bar line. Nothing in them is transposed or restyled.
 - `[F]`, `Form: F blues` and a key on a title's line stay as written, with no mark. So does a typo
   that's alone on its line, such as `Gmim`, or that stands where a section's name could.
 - A possible chord in prose, as in `Bb vamp until cue`, stays as written, and only gets a warning.
-- Nothing in a cue is transposed, so the `F7` of `(2nd time F7)` stays as written, with no mark or
-  warning. Write `(2nd time) (F7)`.
-- Among bars, the `(b9)` of `C7 (b9)` is a cue, and no part of the chord. Write `C7(b9)`.
-- A cue after a key gets no mark even if transposing makes it false, as in `Key: Bb (concert) | Bb |`.
-  That key is in doubt, so `--key` won't move a chart from it.
+- A chord that could be a section name stays as written, with no mark, in a cue or as the first in a
+  jump. That's the `F` of `(or F)`, `[F-vamp]` and `D.S. to Coda F`. Write `(or) (F)`, which is
+  transposed.
+- Only the chord just before them stops brackets from being a cue, so `C7/// (b9)` and `(C7) (b9)` get
+  no mark.
+- A section's letter anywhere but the four places is a chord, as in `To B` and the heading `(A)`.
+- Without `--key`, a heading that's only partly understood may get no mark. The trumpet gets
+  `Key: C# [minor]`, which is taken as major, and `Key: C (2 flats)`.
+- `--key` can't tell prose from a key if it meets the three conditions, as `Key: Do` does. It doesn't
+  see a heading that's worded another way, such as `In Bb` or `(Key of Bb)`, and starts from a later one.
 
 ## What's proved, and what's tested
 
@@ -130,7 +156,7 @@ The numbers are those of the rules in NOTES.md.
 words are chords, keys, section names or prose. The proofs start from those decisions, so a wrong one
 can give a wrong part with no mark. A chord that's taken as text stays in the old key, and text that's
 taken as a chord is transposed. REVIEWS.md has examples. The tests generate charts from known signs,
-sections, keys, titles, cues and chords, and compare them with what they should become.
+sections, keys, titles, cues, jumps and chords, and compare them with what they should become.
 
 **What a symbol means (5, 6).** Proved, once a symbol has been read as terms such as "minor" and
 "major 13":
@@ -152,17 +178,18 @@ styles. Unusual ways to write an altered tone have to be read as that tone, or e
 
 Only tested: writing notes and symbols as text, and so taking a written chart there and back.
 
-**A new key (11, 12, 14).** Proved:
+**A new key (11, 12, 14, 18).** Proved:
 
 - For every horn, a chord's root and bass sound as many semitones from the new key as they did from
   the old. Without respelling, they're as many letters from it too.
 - Without respelling, moving back gives the same chord, spelled the same.
-- The old key is the first word that was taken as a key, read for the `--from` horn. The change is
-  refused just when there's none, or it was found to be in doubt, or just one of the keys is minor.
+- The old key is read, for the `--from` horn, from the first line on which a heading was found, and
+  never from a later one. The change is refused just when there's no such line, or its key was found to
+  be missing, in doubt or only partly understood, or just one of the keys is minor.
 
-Only tested: which note a key names, whether it's minor or in doubt, and moving a written chart there
-and back. So it isn't proved that the old key is never guessed. If the chart's first key is missed or
-misread, the whole tune moves by the wrong interval.
+Only tested: finding a heading, the three conditions, which line a refusal names, which note a key
+names, whether it's minor or in doubt, and moving a written chart there and back. So it isn't proved
+that the old key is never guessed. The tests try some 5,000 headings, each above a later key.
 
 **Styles and respelling (4, 13, 16).** Proved:
 
@@ -197,34 +224,34 @@ with some of them.
   unreadable, and otherwise gets no mark. This leaves out symbols in cues, in prose and among section
   names.
 - If the exit code is 0 or 1, all of the output was printed.
-- For `chart` and `spell`, it's then 1 just when some chord or section name needs a mark.
+- For `chart` and `spell`, it's then 1 just when some chord, cue or section name needs a mark.
 
 Only tested: the exit code of `notes`, dropping the marks of an earlier run, and the reasons and
 warnings.
 
-**Section names (8, 9, 10).** Proved, for a word that was found in one of the four places, and not in
-a cue:
+**Section names (8, 9, 10, 17, 19).** Proved, for a word that was found in one of the four places, or
+in a cue:
 
 - It's written the same for every horn and style, and only its mark can change.
 - A section name, such as `A` or `B2`, is marked just when a letter was found straight after its
-  closing bracket.
+  closing bracket, or it was found not to be the first in its jump.
 - Any other chord symbol is marked, apart from `Do` and `Go`.
 
-Only tested: that other words get no mark, that a chord among signs such as `[Bb-Eb]` gets one, and
-that marks don't pile up. Nothing protects a section's name anywhere else, so the `A` of
-`D.S. to section A` is transposed.
+Only tested: that other words get no mark, that a chord among signs or with something joined on, such
+as `[Bb-Eb]` or `[F7x2]`, gets one, and that marks don't pile up. Finding where a jump starts and ends
+is only tested too, so it isn't proved that a jump leads to the same section in every part.
 
-**Cues (15).** Proved: the search for cues in a line finds just those that meet the three conditions,
-and changes no word outside them. So it hides no chord before or after a cue. A chord inside one isn't
-transposed.
+**Cues (15, 17).** Proved: the search for cues in a line finds just those that meet the conditions, and
+changes no word outside them. So it hides no chord before or after a cue. Each word inside one is then
+judged as a name, as above, unless it was found to change a key's meaning.
 
 Only tested: that just the lines with a bar line are searched, which characters count as brackets and
-bar lines, copying a cue without its old marks, and marking a chord that's in both a cue and square
-brackets.
+bar lines, whether brackets could be the end of the chord before them, marking a key's `(flat)`, and
+dropping a cue's old marks.
 
 **The rest of a chart (7).** Proved: each word that's taken as a chord or a key is replaced by its
-rewritten form. Everything else is kept, in order, apart from spaces, cues and the marks among section
-names.
+rewritten form. Everything else is kept, in order, apart from spaces and the marks in cues and among
+section names.
 
 Only tested: the spaces, and reading the file.
 
