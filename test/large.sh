@@ -63,9 +63,9 @@ repeat 'Key: C ' 200000 | cmp - out
 # These bar lines happen to line up in the new key, and then they stay so, which takes padding.
 "$PROGRAM" chart moved --key Bb --from Bb | tr -s ' ' > back
 tr -s ' ' < late | cmp - back
-repeat 'Key: E Ab7 Key: F G#7 ' 100000 > changes
+{ echo 'Key: E'; repeat 'Key: E Ab7 Key: F G#7 ' 100000; } > changes
 "$PROGRAM" chart changes --key E --respell > out
-repeat 'Key: E G#7 Key: F Ab7 ' 100000 | cmp - out
+{ echo 'Key: E'; repeat 'Key: E G#7 Key: F Ab7 ' 100000; } | cmp - out
 [ "$("$PROGRAM" notes changes --key E --respell | wc -l)" -eq 2 ]
 
 # A heading may come after any number of labels, and be followed by any number of words for major.
