@@ -147,6 +147,7 @@ line. Nothing in them is transposed or restyled.
   `Key: C# [minor]`, which is taken as major, and `Key: C (2 flats)`.
 - `--key` can't tell prose from a key if it meets the three conditions, as `Key: Do` does. It doesn't
   see a heading that's worded another way, such as `In Bb` or `(Key of Bb)`, and starts from a later one.
+- Bugs 10 to 16 in REVIEWS.md are still open.
 
 ## What's proved, and what's tested
 
