@@ -101,8 +101,10 @@ new one. The old key comes from the chart's heading, which is the first word `Ke
 or `Key:` or `Keys:` anywhere, whichever comes first. Capitals don't matter, and only comments are
 skipped. `--key` prints nothing, and names the heading's line, unless all of these are so:
 
-- The heading names a key that isn't in doubt, as `Key: E flat` is, and no word stands between them.
-- It doesn't come straight after a letter and one space, as in `Original key: D`, or after `concert`.
+- The heading names a key that isn't in doubt, as `Key: E flat` is, and no word stands between them,
+  as one does in `Key: minor A` and `Key: [concert] Bb`.
+- It doesn't come straight after a letter and one space, as in `Original key: D`, or after `concert`
+  with a gap of any width.
 - After the key, up to the line's end, a bar line or a label such as `Tempo:`, there's no letter, sharp
   or flat, apart from `major`, `maj`, `M` or the word that makes it minor. So `Key: Bb blues` is refused.
 
@@ -179,7 +181,7 @@ styles. Unusual ways to write an altered tone have to be read as that tone, or e
 
 Only tested: writing notes and symbols as text, and so taking a written chart there and back.
 
-**A new key (11, 12, 14, 18).** Proved:
+**A new key (3, 11, 13).** Proved:
 
 - For every horn, a chord's root and bass sound as many semitones from the new key as they did from
   the old. Without respelling, they're as many letters from it too.
@@ -192,7 +194,7 @@ Only tested: finding a heading, the three conditions, which line a refusal names
 names, whether it's minor or in doubt, and moving a written chart there and back. So it isn't proved
 that the old key is never guessed. The tests try some 5,000 headings, each above a later key.
 
-**Styles and respelling (4, 13, 16).** Proved:
+**Styles and respelling (4, 12, 15).** Proved:
 
 - Respelling never changes how a chord sounds.
 - It gives a root on a white key its natural name, and leaves no root or bass with a double
@@ -230,7 +232,7 @@ with some of them.
 Only tested: the exit code of `notes`, dropping the marks of an earlier run, and the reasons and
 warnings.
 
-**Section names (8, 9, 10, 17, 19).** Proved, for a word that was found in one of the four places, or
+**Section names (8, 9, 10).** Proved, for a word that was found in one of the four places, or
 in a cue:
 
 - It's written the same for every horn and style, and only its mark can change.
@@ -242,7 +244,7 @@ Only tested: that other words get no mark, that a chord among signs or with some
 as `[Bb-Eb]` or `[F7x2]`, gets one, and that marks don't pile up. Finding where a jump starts and ends
 is only tested too, so it isn't proved that a jump leads to the same section in every part.
 
-**Cues (15, 17).** Proved: the search for cues in a line finds just those that meet the conditions, and
+**Cues (8, 14).** Proved: the search for cues in a line finds just those that meet the conditions, and
 changes no word outside them. So it hides no chord before or after a cue. Each word inside one is then
 judged as a name, as above, unless it was found to change a key's meaning.
 
