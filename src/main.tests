@@ -1,5 +1,5 @@
 // These tests run the real main on a simulated machine.
-import server/scenarios { CommandResult, run_command }
+import server/scenarios { CommandResult, run_command, write_file }
 
 fn with_tool(scene: fn()) {
   scenarios.run(main, autostart: false, files: [("tune", "| Bb7#9 | F-7 | C6/9 |\n")], scene)
@@ -28,6 +28,22 @@ test "spell marks what it can't spell, and says why" with scenarios {
     """
   with_tool(() => {
     expect run_command("spell C9b9 H7 C") == CommandResult { exit_code: 1, stdout }
+  })
+}
+
+test "spell transposes what it can read, and marks the rest" with scenarios {
+  stdout = """
+    Bb7#9  G7#9     G B D F A#
+    F-7    Dm7      D F A C
+    C6/9   A6/9     A C# E F# B
+    D/F#   B/D#     B D# F# over D#
+    C9b9   A9b9<!>  contradictory: it asks for both the flat 9th and the natural 9th
+    H7     H7<?>    unreadable, so left as it was
+
+    """
+  with_tool(() => {
+    expect run_command("spell --to Eb 'Bb7#9' F-7 C6/9 'D/F#' C9b9 H7")
+      == CommandResult { exit_code: 1, stdout }
   })
 }
 
@@ -98,6 +114,23 @@ test "chart keeps line endings, tabs and blank lines" with scenarios {
   with_tool(() => {
     expect run_command("chart --to Bb", input: "\r\n\t# Très vif\r\n\r\n| F\t| N.C. | \r\n\n")
       == CommandResult { stdout: "\r\n\t# Très vif\r\n\r\n| G\t| N.C. | \r\n\n" }
+  })
+}
+
+test "bar lines still line up in a file whose lines end in CR LF" with scenarios {
+  with_tool(() => {
+    write_file("tune.txt", "|: Bb7 | E7 A7 | F  :|\r\n|  F-7 | %     | Eb  |\r\n")
+    expect run_command("chart tune.txt --to Bb")
+      == CommandResult { stdout: "|: C7  | F#7 B7 | G  :|\r\n|  Gm7 | %      | F   |\r\n" }
+  })
+}
+
+test "a line with no bar line is prose or music, by most of its words" with scenarios {
+  input = "A Closer Walk\nBb vamp until cue\nF vamp\nBb-Eb-F\nJust a closer walk with thee\n"
+  stdout = "A Closer Walk\nBb vamp until cue\nG vamp<?>\nBb-Eb-F<?>\nJust a closer walk with thee\n"
+  with_tool(() => {
+    ran = run_command("chart --to Bb", input: input)
+    expect ran.stdout == stdout and ran.exit_code == 1 and ran.stderr.contains("line 2")
   })
 }
 
@@ -202,6 +235,26 @@ test "Go to is a jump, and any other Go is a chord" with scenarios {
   })
 }
 
+test "a jump runs from its own to, and ends with the brackets that hold that" with scenarios {
+  input = """
+    | D.S. (on to Coda) F |
+    D.S. to A, D.C. to B
+    | C7 D.S. (up to speed) to B2 |
+    D.S. to (key: F) A
+
+    """
+  stdout = """
+    | D.S. (on to Coda) D |
+    D.S. to A, D.C. to B
+    | A7 D.S. (up to speed) to B2 |
+    D.S. to (key: D) A
+
+    """
+  with_tool(() => {
+    expect run_command("chart --to Eb", input: input) == CommandResult { stdout }
+  })
+}
+
 test "a chord in a form or after a jump keeps its one mark on the way back" with scenarios {
   head = "Form: Bb<?> blues\n[Vamp on Gm7<?>]\n"
   input = "{head}Form: | Am7 | D7 | D.S. to Eb<?>\n"
@@ -274,6 +327,23 @@ test "brackets that would change the chord or the key before them are marked" wi
 
     ran = run_command("chart --to Bb", input: "Key: E (flat) | Eb |")
     expect ran.stdout == "Key: F# (flat<?>) | F |" and ran.exit_code == 1
+  })
+}
+
+test "a key's line may say major, but a chord's (minor) there is marked" with scenarios {
+  with_tool(() => {
+    ran = run_command("chart --to Bb", input: "Key: C major | A (minor) | G7 (2nd time only) |\n")
+    expect ran.stdout == "Key: D major | B (minor<?>) | A7 (2nd time only) |\n"
+    expect ran.exit_code == 1 and ran.stderr.contains("minor")
+  })
+}
+
+test "a chord is held back and marked if rewriting it would make a cue" with scenarios {
+  input = "| (1. Gm7 C7(b9)) | (2. C7(b9, #11)) | (Gm7 C7(b9)) |\n"
+  with_tool(() => {
+    ran = run_command("chart --to Bb", input: input)
+    expect ran.stdout == "| (1. Am7 C7(b9)<?>) | (2. D7(b9,#11)) | (Am7 D7b9) |\n"
+    expect ran.exit_code == 1 and ran.stderr.contains("C7(b9)")
   })
 }
 
@@ -404,6 +474,7 @@ test "--key refuses a heading that it only partly understands, and names its lin
     ("notes --key F", "Title: Second Line\nKey of Bb.\n| Bb | F7 |\nKey of Eb\n| Eb |\n", "line 2"),
     ("chart --from Bb --key F", "Original key: D\nKey: C\n| C | G7 |\n", "line 1"),
     ("chart --from Bb --key F", "Concert key: Bb\n| C | G7 |\n", "line 1"),
+    ("chart --key Gm", "Title: Slow Drag\nKey: minor A\n| Am | E7 |\n", "line 2"),
   )
 
   with_tool(() => {
@@ -418,6 +489,13 @@ test "--key takes a heading among other fields, and looks at no later one" with 
   stdout = "{top}Key: A minor  4/4  Tempo: 120\n| Am | E7 |\nKey: C (shout)\n| C |\n"
   with_tool(() => {
     expect run_command("chart --key Gm --to Bb", input: input) == CommandResult { stdout }
+  })
+}
+
+test "Low-key: is no heading" with scenarios {
+  with_tool(() => {
+    expect run_command("chart --key F", input: "Low-key: slow and easy\nKey: Eb\n| Eb | Ab7 |\n")
+      == CommandResult { stdout: "Low-key: slow and easy\nKey: F\n| F | Bb7 |\n" }
   })
 }
 
