@@ -77,19 +77,20 @@ test "a key is still a key in or after a jump, and doesn't hide its section" {
   expect for_trumpet(chart) == Report { output: chart.replace("F", "G") }
 }
 
-test "a jump passes over the word letter" {
-  jump = each("D.S. to letter A", "d.c. TO Letter (B2)", "D.S. to (LETTER C)", "D.S. to letter [A]")
+test "a jump passes over any word before its section's name" {
+  word = each("letter", "Letter", "LETTER", "section", "part")
+  jump = each("D.S. to _ A", "d.c. TO _ (B2)", "D.S. to (_ C)", "D.S. to _ [A]").replace("_", word)
   expect for_trumpet(jump) == Report { output: jump }
   expect for_trumpet("| F ({jump}) F |") == Report { output: "| G ({jump}) G |" }
   expect for_trumpet("F {jump} {jump} F").output == "G {jump} {jump} F<?>"
 }
 
-test "letter is passed over only after a jump, and within its bar" {
+test "a word before a section's name is passed over only after a jump, and within its bar" {
   expect for_trumpet("| D.S. to letter | A | letter A | D.S. to A letter A |").output
     == "| D.S. to letter | B | letter<?> B | D.S. to A letter A<?> |"
 }
 
-test "letter loses the mark that it used to get, and doesn't make a line prose" {
+test "the letter of \"to letter A\" loses an old mark, and doesn't make a line prose" {
   expect for_trumpet("D.S. to letter<?> A") == Report { output: "D.S. to letter A" }
   expect for_trumpet("F D.S. to letter A D.C. to letter B")
     == Report { output: "G D.S. to letter A D.C. to letter B" }
@@ -173,7 +174,7 @@ test "a line of chords that can't be read is marked, and doesn't pass as prose" 
   expect for_trumpet("│ Bb │").output == "│<?> C │<?>"
 }
 
-test "such chords get a warning if they share their line with prose" {
+test "chords that can't be read get a warning if they share their line with prose" {
   expect for_trumpet("Bb-Eb until the cue").messages
     == ["line 1: taken as text, though \"Bb-Eb\" could be a chord"]
 }
@@ -240,7 +241,7 @@ test "any grid of bars stays a grid, with a space before each bar line" (
   expect output.count(" |") + output.count(" :|") == 16
 }
 
-test "so does a grid that's laid out with any mix of tabs and spaces" (
+test "a grid that's laid out with any mix of tabs and spaces stays a grid" (
   seed: u64,
   to: Horn,
   style: Style,
@@ -730,7 +731,7 @@ test "Go to is read just as D.S. to is, wherever it stands" {
   var rng = random.new(1)
   for _ in 0..10_000 {
     start = one_of(["", "F ", "| F7 ", "[A] ", "Intro: ", "Slow. ", "| ("], edit rng)
-    end = chart_from(List.filled_by(6, _ => u8(rng.below(256))))
+    end = any_chart(6, edit rng)
     usual = for_trumpet("{start}D.C. to {end}")
     expect for_trumpet("{start}Go   to {end}")
       == Report { ..usual, output: usual.output.replace("D.C.", "Go  ") }
@@ -747,6 +748,10 @@ const scraps: List<Text> = [
 
 fn chart_from(choices: [u8]) -> Text {
   choices.map(choice => scraps[Int(choice) % scraps.size]).join("")
+}
+
+fn any_chart(scrap_count: Int, edit rng: random.Rng) -> Text {
+  chart_from(List.filled_by(scrap_count, _ => u8(rng.below(256))))
 }
 
 // What each word that's meant as a chord is read as, in order.
@@ -777,35 +782,35 @@ test "transposing a chart and then back restores every chord" (
   expect_round_trip(chart_from(choices), from, to, style)
 }
 
-test "so it does for many more short charts" {
+test "many short charts come back from transposing" {
   var rng = random.new(1)
   for _ in 0..50_000 {
-    choices = List.filled_by(12, _ => u8(rng.below(256)))
-    expect_round_trip(chart_from(choices), :c, :e_flat, :jazz)
+    expect_round_trip(any_chart(12, edit rng), :c, :e_flat, :jazz)
   }
 }
 
-test "so it does around cues, and what could almost be cues" {
+test "chords come back from transposing around cues, and what could almost be cues" {
   var rng = random.new(1)
   for _ in 0..20_000 {
     var chart = ""
     for end in [one_of([" (a", "(2", " (to ", " [ (on "], edit rng), ")", "] |"] {
-      chart.add(chart_from(List.filled_by(rng.below(4), _ => u8(rng.below(256)))) + end)
+      scrap_count = rng.below(4)
+      chart.add(any_chart(scrap_count, edit rng) + end)
     }
 
     expect_round_trip(chart, :c, :e_flat, :jazz)
   }
 }
 
-test "so it does if a stray mark in a cue hides a flat sign" {
+test "a chart comes back from transposing if a stray mark in a cue hides a flat sign" {
   expect_round_trip("Key: x (to <?>b) C#] |", :c, :e_flat, :jazz)
 }
 
-test "so it does if a chord's own brackets are all that stop those around it from being a cue" {
+test "a chord comes back from transposing if only its brackets stop those around it being a cue" {
   expect_round_trip(each("13 (to  F#(o))-] |", "| (1. Gm7 C7(b9)) |"), :c, :e_flat, :jazz)
 }
 
-test "so it does for any chord, in any round brackets among bars" {
+test "any chord comes back from transposing, in any round brackets among bars" {
   (before, after) = each(("(1. ", ")"), ("(or Gm7 ", " twice)"), ("(", ")"), ("(or (", "))"))
   style = each(Style.all)
   var rng = random.new(1)
@@ -821,7 +826,7 @@ test "so it does for any chord, in any round brackets among bars" {
   }
 }
 
-test "so it does if a sign in a jump loses a mark" {
+test "a chart comes back from transposing if a sign in a jump loses a mark" {
   expect_round_trip("Go  D.S. to  (or :)4x<?>", :c, :e_flat, :jazz)
 }
 
@@ -872,7 +877,7 @@ test "moving a chart to another key and back restores every chord" {
     (home, away) = (any_tonic(edit rng), any_tonic(edit rng))
     (from, to) = (Horn.all[rng.below(3)], Horn.all[rng.below(3)])
 
-    rest = one_of(["\n", "| "], edit rng) + chart_from(List.filled_by(12, _ => u8(rng.below(256))))
+    rest = one_of(["\n", "| "], edit rng) + any_chart(12, edit rng)
     chart = "Key: {home.moved(from.fifths)}{mode}{rest}"
     there = in_key(chart, Key { tonic: away, is_minor }, Part { from, to, style: :jazz })
     back = in_key(there.output, Key { tonic: home, is_minor }, Part { from: to, to: from })

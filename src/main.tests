@@ -198,15 +198,7 @@ test "section names in a form or after a jump aren't transposed" with scenarios 
   })
 }
 
-test "a word or a cue doesn't send a jump to another section" with scenarios {
-  input = "| Bb7 | D.S. to section A |\n\n| F7 (D.C. to the B) C7 | D.S. (no repeat) to A\n"
-  stdout = "| C7 | D.S. to section A |\n\n| G7 (D.C. to the B) D7 | D.S. (no repeat) to A\n"
-  with_tool(() => {
-    expect run_command("chart --to Bb", input: input) == CommandResult { stdout }
-  })
-}
-
-test "Go to is a jump, and any other Go is a chord" with scenarios {
+test "a jump keeps its section past a word or a cue, and a lone Go is a chord" with scenarios {
   input = """
     Go to Coda
     | F7 | Go to A
@@ -229,9 +221,10 @@ test "Go to is a jump, and any other Go is a chord" with scenarios {
     | D.S. to A F<?> | D |
 
     """
+  reason = "is left as it was, since it could be a chord or the name of a section"
   with_tool(() => {
-    ran = run_command("chart --to Bb", input: input)
-    expect ran.stdout == stdout and ran.exit_code == 1 and ran.stderr.contains("line 8")
+    expect run_command("chart --to Bb", input: input)
+      == CommandResult { exit_code: 1, stdout, stderr: "chords: line 8: \"F\" {reason}\n" }
   })
 }
 

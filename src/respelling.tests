@@ -29,7 +29,7 @@ fn signs_in(text: Str) -> Int {
   symbol.notes(root, chord).sum(name => "{name}".size - 1)
 }
 
-test "so it has for every chord in the dictionary, however its root was spelled" {
+test "any chord on a black key gets the name with fewer accidentals, however it was spelled" {
   (sharp, flat, sharper, flatter) = each(black_keys)
   for entry in dictionary.entries {
     for change in dictionary.changes {

@@ -26,7 +26,7 @@ fn is_note_name(text: Str) -> Bool {
   signs.chars.all(c => c is '#' | '♯' | 'x') or signs.chars.all(c => c is 'b' | '♭')
 }
 
-test "so it is for any short text after the slash" {
+test "any short text after a slash is a bass just when it's a note name" {
   scraps: List<Text> = [
     "", "A", "B", "C", "D", "E", "F", "G", "H", "a", "e", "b", "♭", "#", "♯", "x", "9", "5", "m",
     "M", "dd", "lt", "+", "-", " ", "(", ")",
@@ -72,7 +72,7 @@ test "an x is a double sharp, unless the symbol could be a letter and a count of
   }
 }
 
-test "so could a root with any accidentals, and a count" {
+test "a root with any accidentals, an x and a number could be a repeat" {
   expect parse(each("F#", "F♯", "F##", "Fx", "F𝄪", "Bb") + each("x2", "x4", "x7", "x13")) is none
   expect parse("F#xm7") == read("F###m7")
 }
