@@ -5,10 +5,10 @@ import ./key { Key }
 import ./key_change
 import ./naming { Style }
 import ./note { Letter, Note }
+import ./samples {
+  any_chart, any_tonic, for_many_songs, for_trumpet, glue, in_key, without_padding,
+}
 import ./songbook
-import ./symbol
-
-fn for_trumpet(chart: Str) -> Report { rewrite(chart, Part { to: :b_flat }) }
 
 test "only the chords change" {
   chart = "Title: A Tune\r\nKey: Bb major\n\n[A] 4/4 |: Bb7#9 % | F-7/// (C69) :|\tx2"
@@ -424,21 +424,6 @@ test "chords that share a line with the key are listed" {
   expect list_notes("Key: F | C9b9 |", Part {}).has_marks
 }
 
-// Removes the spaces before each bar line, which are the only spacing that may change.
-fn without_padding(chart: Str) -> Text {
-  var text: Text = chart
-  for bar in ["|", ":|"] {
-    while text.contains(" {bar}") { text = text.replace(" {bar}", bar) }
-  }
-
-  text
-}
-
-fn for_many_songs(try_song: fn(songbook.Song)) {
-  var rng = random.new(1)
-  for _ in 0..5_000 { try_song(songbook.generate(edit rng)) }
-}
-
 test "a generated chart has its chords transposed, and the rest kept as it was written" {
   for_many_songs(song => {
     report = for_trumpet(song.concert)
@@ -472,36 +457,6 @@ test "a generated chart has each of its symbols listed, and nothing else" {
     expect report.has_marks == song.has_marked_symbol
   })
 }
-
-// What a writer, or a word processor, might put between chords or around them.
-const glue: List<Text> = [
-  "-",
-  "--",
-  "–",
-  ",",
-  ";",
-  ".",
-  "...",
-  "/",
-  "\\",
-  "*",
-  "_",
-  "!",
-  "?",
-  "'",
-  "\"",
-  "\{",
-  "}",
-  "<",
-  ">",
-  "→",
-  "│",
-  "‖",
-  "𝄆",
-  "♮",
-  "\u{200b}",
-  "\u{fe0f}",
-]
 
 test "whatever stands around a chord, it's never left in the wrong key without a word" {
   chord = each("C", "Bb", "F#m", "E♭", "AΔ", "Gsus", "D7")
@@ -738,106 +693,6 @@ test "Go to is read just as D.S. to is, wherever it stands" {
   }
 }
 
-// Charts are generated from these, so that they often hold chords, and near misses.
-const scraps: List<Text> = [
-  " ", " ", " ", " ", "\n", "|", " | ", ":", "(", ")", "[", "]", "/", ",", "%", "<?>", "<!>", " C",
-  " F#", " Bb", " E", "A", "G", "#", "b", "x", "m", "-", "+", "maj", "Δ", "o", "sus", "add", "no",
-  "3", "5", "6", "7", "9", "13", "b5", "#5", "b9", "/E", "6/9", "(b9, #11)", " walk", "Key: ",
-  " D.S. to ", "Form: ", " Key:", "Key of ", "letter ", " Go", " to ", " D.S. ",
-]
-
-fn chart_from(choices: [u8]) -> Text {
-  choices.map(choice => scraps[Int(choice) % scraps.size]).join("")
-}
-
-fn any_chart(scrap_count: Int, edit rng: random.Rng) -> Text {
-  chart_from(List.filled_by(scrap_count, _ => u8(rng.below(256))))
-}
-
-// What each word that's meant as a chord is read as, in order.
-fn readings(chart: Str) -> List<symbol.Symbol?> {
-  line.split(chart).flat_map(text => {
-    words = line.read(text).pieces.filter(piece => piece.kind == :word)
-    words.map(piece => symbol.parse(marks.remove(piece.text)))
-  })
-}
-
-fn expect_round_trip(chart: Str, from: Horn, to: Horn, style: Style) {
-  there = rewrite(chart, Part { from, to, style })
-  back = rewrite(there.output, Part { from: to, to: from })
-  expect (chart, readings(back.output)) == (chart, readings(chart))
-  expect back.output.replace(" ", "") == rewrite(chart, Part {}).output.replace(" ", "")
-  expect back.has_marks == there.has_marks
-
-  // Another run changes nothing, so marks don't pile up.
-  expect rewrite(there.output, Part { from: to, to, style }).output == there.output
-}
-
-test "transposing a chart and then back restores every chord" (
-  choices: List<u8>,
-  from: Horn,
-  to: Horn,
-  style: Style,
-) {
-  expect_round_trip(chart_from(choices), from, to, style)
-}
-
-test "many short charts come back from transposing" {
-  var rng = random.new(1)
-  for _ in 0..50_000 {
-    expect_round_trip(any_chart(12, edit rng), :c, :e_flat, :jazz)
-  }
-}
-
-test "chords come back from transposing around cues, and what could almost be cues" {
-  var rng = random.new(1)
-  for _ in 0..20_000 {
-    var chart = ""
-    for end in [one_of([" (a", "(2", " (to ", " [ (on "], edit rng), ")", "] |"] {
-      scrap_count = rng.below(4)
-      chart.add(any_chart(scrap_count, edit rng) + end)
-    }
-
-    expect_round_trip(chart, :c, :e_flat, :jazz)
-  }
-}
-
-test "a chart comes back from transposing if a stray mark in a cue hides a flat sign" {
-  expect_round_trip("Key: x (to <?>b) C#] |", :c, :e_flat, :jazz)
-}
-
-test "a chord comes back from transposing if only its brackets stop those around it being a cue" {
-  expect_round_trip(each("13 (to  F#(o))-] |", "| (1. Gm7 C7(b9)) |"), :c, :e_flat, :jazz)
-}
-
-test "any chord comes back from transposing, in any round brackets among bars" {
-  (before, after) = each(("(1. ", ")"), ("(or Gm7 ", " twice)"), ("(", ")"), ("(or (", "))"))
-  style = each(Style.all)
-  var rng = random.new(1)
-  for entry in dictionary.entries {
-    for change in dictionary.changes {
-      expect_round_trip(
-        "| {before}F{entry.written_with([change], edit rng)}{after} |",
-        :c,
-        :b_flat,
-        style,
-      )
-    }
-  }
-}
-
-test "a chart comes back from transposing if a sign in a jump loses a mark" {
-  expect_round_trip("Go  D.S. to  (or :)4x<?>", :c, :e_flat, :jazz)
-}
-
-test "any text survives the round trip" (chart: Text) {
-  expect_round_trip(chart, :e_flat, :b_flat, :jazz)
-}
-
-fn in_key(chart: Str, new_key: Key, part: Part = Part {}) -> Report {
-  rewrite(chart, Part { ..part, change: key_change.find(chart, part.from, new_key) })
-}
-
 test "a generated chart that's moved up a tone reads as the trumpet's part did" {
   for_many_songs(song => {
     report = in_key("Key: Ab\n{song.concert}", Key { tonic: Note(:b, -1) })
@@ -856,34 +711,6 @@ test "a generated chart is moved from its own key, unless it has a heading that'
 
     expect change == key_change.KeyChange { from: Note(:a, -1), to: up_a_tone.tonic }
   })
-}
-
-fn any_tonic(edit rng: random.Rng) -> Note { Note(Letter.all[rng.below(7)], rng.below(3) - 1) }
-
-// What may follow a key, and whether that makes it minor.
-const modes: List<(Text, Bool)> = [
-  (" ", false),
-  ("7 major ", false),
-  (" M ", false),
-  ("- ", true),
-  (" m ", true),
-  (" (minor) ", true),
-]
-
-test "moving a chart to another key and back restores every chord" {
-  var rng = random.new(1)
-  for _ in 0..20_000 {
-    (mode, is_minor) = modes[rng.below(modes.size)]
-    (home, away) = (any_tonic(edit rng), any_tonic(edit rng))
-    (from, to) = (Horn.all[rng.below(3)], Horn.all[rng.below(3)])
-
-    rest = one_of(["\n", "| "], edit rng) + any_chart(12, edit rng)
-    chart = "Key: {home.moved(from.fifths)}{mode}{rest}"
-    there = in_key(chart, Key { tonic: away, is_minor }, Part { from, to, style: :jazz })
-    back = in_key(there.output, Key { tonic: home, is_minor }, Part { from: to, to: from })
-    expect (chart, readings(back.output)) == (chart, readings(chart))
-    expect back.output.replace(" ", "") == rewrite(chart, Part {}).output.replace(" ", "")
-  }
 }
 
 // The words of a chart that are meant as chords, in order, with their marks.
