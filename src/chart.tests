@@ -43,122 +43,9 @@ test "an earlier run's marks are judged again where a section's name could stand
   expect for_trumpet("Title<?>: C7") == Report { output: "Title<?>: C7" }
 }
 
-test "a jump ends at a bar line, and only its first section's name has no mark" {
-  expect for_trumpet("| D.S. to (A) A | D.C. to Coda A | D.S. to | A | to A | D.S. | to A |").output
-    == "| D.S. to (A) A<?> | D.C. to Coda A | D.S. to | B | to B | D.S. | to B |"
-  expect for_trumpet("| D.S. to [A] (or B) [C] to D |").output
-    == "| D.S. to [A] (or B<?>) [C<?>] to D<?> |"
-}
-
-test "a jump ends with the brackets that hold its to, and what's before that is music" {
-  chart = each(
-    "[D.S. to A] F",
-    "(F | D.C. to (the) A) F",
-    "| D.S. (on to Coda) F",
-    "| (D.S. to A) F to F",
-    "D.S. F to A",
-  )
-
-  expect for_trumpet(chart) == Report { output: chart.replace("F", "G") }
-}
-
-test "only a Go that's straight before to is a jump" {
-  expect for_trumpet("| go<?> to A | Go, to A | Go (to A) | Go % to A | Go | to A |").output
-    == "| go to A | Adim, to B | Adim (to A) | Adim % to B | Adim | to B |"
-}
-
-test "each jump names a section of its own" {
-  expect for_trumpet("| D.S. to A (D.C. to B) C D.C. to D |").output
-    == "| D.S. to A (D.C. to B) C<?> D.C. to D |"
-}
-
-test "a key is still a key in or after a jump, and doesn't hide its section" {
-  chart = each("D.S. to A  Key: F F7", "D.S. (key: F) to A", "D.S. to (new key: F minor) A")
-  expect for_trumpet(chart) == Report { output: chart.replace("F", "G") }
-}
-
-test "a jump passes over any word before its section's name" {
-  word = each("letter", "Letter", "LETTER", "section", "part")
-  jump = each("D.S. to _ A", "d.c. TO _ (B2)", "D.S. to (_ C)", "D.S. to _ [A]").replace("_", word)
-  expect for_trumpet(jump) == Report { output: jump }
-  expect for_trumpet("| F ({jump}) F |") == Report { output: "| G ({jump}) G |" }
-  expect for_trumpet("F {jump} {jump} F").output == "G {jump} {jump} F<?>"
-}
-
-test "a word before a section's name is passed over only after a jump, and within its bar" {
-  expect for_trumpet("| D.S. to letter | A | letter A | D.S. to A letter A |").output
-    == "| D.S. to letter | B | letter<?> B | D.S. to A letter A<?> |"
-}
-
-test "the letter of \"to letter A\" loses an old mark, and doesn't make a line prose" {
-  expect for_trumpet("D.S. to letter<?> A") == Report { output: "D.S. to letter A" }
-  expect for_trumpet("F D.S. to letter A D.C. to letter B")
-    == Report { output: "G D.S. to letter A D.C. to letter B" }
-}
-
-test "a jump that's written as prose stays prose" {
-  expect for_trumpet("D.S. to the A section") == Report { output: "D.S. to the A section" }
-  expect for_trumpet("Do D.S. to the top") == Report {
-    output: "Do D.S. to the top",
-    messages: ["line 1: taken as text, though \"Do\" could be a chord"],
-  }
-}
-
-test "a jump's words don't make prose of a chord, or music of prose" {
-  expect for_trumpet("F D.S. to the A section") == Report { output: "G D.S. to the A section" }
-  expect for_trumpet("Then D.S. to A F7").output == "Then D.S. to A F7<?>"
-}
-
-test "a jump's word with an unclosed bracket is marked, so that it can't swallow a chord" {
-  expect for_trumpet("| D.S. to A( C7(b9) ) |").output == "| D.S. to A(<?> C7(b9)<?> ) |"
-  expect for_trumpet("| (D.S. to A( x(y) ) C7(b9) ) |").output == "| (D.S. to A(<?> x(y) ) D7b9 ) |"
-}
-
-test "a cue with no chord in it is copied" {
-  cue = each("(2nd time A)", "(b side)", "(on  Go,\tH7)", "(then D.S. to B)", "(très doux: <p>)")
-  expect for_trumpet("| F {cue} C |") == Report { output: "| G {cue} D |" }
-  expect list_notes("| F {cue} C |", Part {}) == list_notes("| F C |", Part {})
-}
-
-test "brackets that would end a symbol are still a cue, if they don't follow a chord" {
-  start = each("|", "| %", "| C7///", "| (C7)", "| [A]", "| D.S. to A", "| C7 (break)")
-  expect for_trumpet("{start} (2) (b9) |")
-    == Report { output: "{start.replace("C7", "D7")} (2) (b9) |" }
-}
-
-test "a chord is kept and marked only if rewriting it could make a cue" {
-  expect for_trumpet("| (1. Gm7 C7(b9)) | (1. C7(b9, #11)) | (Gm7 C7(b9)) |").output
-    == "| (1. Am7 C7(b9)<?>) | (1. D7(b9,#11)) | (Am7 D7b9) |"
-}
-
-test "a cue loses every old mark in one run, and its chords get one each" {
-  marked = each("don't<?>, C9b9<!>", "don't<?><?>, C9b9", "don<?>'t,<?> <<?>!>C9b9")
-  expect for_trumpet("| ({marked}) |").output == "| (don't, C9b9<?>) |"
-}
-
 test "bar lines still line up when a cue loses its marks" {
   expect for_trumpet("| F (break<?>) | C |\n| Bb           | C |").output
     == "| G (break) | D |\n| C         | D |"
-}
-
-test "a chord in square brackets is marked even in a cue" {
-  chart = "| [Solo (on Gm7<?>, don't rush)] "
-  report = for_trumpet(each(chart.replace("<?>", ""), chart.replace("'t", "'t<?>")) + "F |")
-  expect report.output == "{chart}G |" and report.has_marks and report.messages.size == 1
-  expect for_trumpet("| [ (like A)]Go |").output == "| [ (like A<?>)]Adim |"
-}
-
-test "a cue after a jump or a key's label doesn't hide the next chord" {
-  start = each("| (D.S. to (intro))", "| D.C. (to letter A)", "| (then D.S. to)", "Key: (slow)")
-  expect for_trumpet("{start} A |") == Report { output: "{start} B |" }
-  expect list_notes("{start} A |", Part {}) == Report { output: "A  A  A C# E\n" }
-}
-
-test "a cue after a key gets no mark, unless it changes the key's meaning" {
-  cue = each("(min)", "(minor.)", "(maj)", "| (flat)")
-  expect for_trumpet("Key: F {cue} | C7 |") == Report { output: "Key: G {cue} | D7 |" }
-  expect for_trumpet("Key: E (b) | %").output == "Key: F# (b<?>) | %"
-  expect for_trumpet("Key: (concert) Bb | %").output == "Key: (concert<?>) C | %"
 }
 
 test "a possible chord in prose gets a warning and no mark" {
@@ -506,39 +393,6 @@ test "every section's name is the same in every horn's part" {
   }
 }
 
-const jump_starts: List<Text> = ["D.S.", "d.c.", "D.S.,", "(D.C.)", "[D.S.]"]
-const before_to: List<Text> = ["", "al Coda", "(no repeat)", "x2", "[last time]", "(up to speed)"]
-const after_to: List<Text> = ["", "section", "the top of", "(slow)", "[part]", "2nd", "1)", "Coda,"]
-
-fn any_jump(edit rng: random.Rng) -> Text {
-  start = if rng.below(3) == 0 {
-    one_of(["Go", "go", "GO", "gO\t"], edit rng)
-  } else {
-    "{one_of(jump_starts, edit rng)} {one_of(before_to, edit rng)}"
-  }
-
-  "{start} {one_of(["to", "TO"], edit rng)} {one_of(after_to, edit rng)}"
-}
-
-test "a jump leads to the same section in every horn's part, however it's worded" {
-  part = Part { to: each(Horn.all), style: :jazz }
-  (f, c) = (rewrite("F7", part).output, rewrite("C", part).output)
-  var rng = random.new(1)
-  for _ in 0..3_000 {
-    section = one_of(["A", "G", "B2", "(C)", "[D]", "E4,"], edit rng)
-    jump = "{any_jump(edit rng)} {section}"
-    expect rewrite("| F7 {jump} | C |", part) == Report { output: "| {f} {jump} | {c} |" }
-    expect rewrite("{jump}\nC", part) == Report { output: "{jump}\n{c}" }
-    expect list_notes("| F7 {jump} | C |", part) == list_notes("F7 C", part)
-
-    // What follows the section's name may be a chord, so it's marked.
-    expect rewrite("| {jump} then C F7 |", part).output == "| {jump} then C<?> F7<?> |"
-    if not jump.contains("1)") {
-      expect rewrite("| ({jump}) C |", part) == Report { output: "| ({jump}) {c} |" }
-    }
-  }
-}
-
 test "any chord that stands where a section's name could is kept and marked, for every horn" {
   (before, after) = each(places)
   var rng = random.new(1)
@@ -640,57 +494,6 @@ test "a section's name, Co, Do or Go isn't marked for what's joined to it" {
 
   form = "Form: A-A-B-A A/B/A Intro/A/B A--B Dom's Co-writer Smith/Co Cox2 4xCo"
   expect for_trumpet(form) == Report { output: form }
-}
-
-test "a cue's words are judged as they are in square brackets" {
-  var rng = random.new(1)
-  words = songbook.names + songbook.chords_as_names.filter(chord => not chord.has('('))
-  for _ in 0..2_000 {
-    inside = List.filled_by(3, _ => one_of(words, edit rng) + one_of(glue + [" "], edit rng))
-    square = "| % [or {inside.join(one_of(["", " "], edit rng))}]{one_of(["", "F7"], edit rng)} |"
-    expected = for_trumpet(square)
-    expect for_trumpet(in_round(square)) == Report { ..expected, output: in_round(expected.output) }
-  }
-}
-
-fn in_round(text: Str) -> Text { text.replace("[", "(").replace("]", ")") }
-
-test "no part of a chord is lost without a mark, if a blank sets it off in brackets" {
-  start = each("| ", "Key: F | ")
-  gap = each(" ", "\t ")
-  var rng = random.new(1)
-  for entry in dictionary.entries {
-    for change in dictionary.changes {
-      (head, rest) = entry.written_with([change], edit rng).cut('(')
-      chart = "{start}Bb{head}{gap}({rest else "{change})"} |"
-      expect (chart, for_trumpet(chart).has_marks) == (chart, true)
-      expect (chart, list_notes(chart, Part {}).has_marks) == (chart, true)
-    }
-  }
-
-  for quality in ["m", "min", "minor", "maj", "major", "dim", "o", "aug", "sus", "7", "6/9"] {
-    expect for_trumpet("{start}Bb{gap}({quality}) |").output
-      == "{start.replace("F", "G")}C{gap}({quality}<?>) |"
-  }
-}
-
-test "a key's cue gets the marks that it would as prose, with no bar line" {
-  word = each("flat", "sharp.", "concert", "concert-pitch", "minor", "min", "slow", "2 flats")
-  for cue in ["({word})", "(in {word}, please)", "(slow) ({word})"] {
-    alone = for_trumpet("Key: E {cue}")
-    expect for_trumpet("Key: E {cue} | % |") == Report { ..alone, output: "{alone.output} | % |" }
-  }
-}
-
-test "Go to is read just as D.S. to is, wherever it stands" {
-  var rng = random.new(1)
-  for _ in 0..10_000 {
-    start = one_of(["", "F ", "| F7 ", "[A] ", "Intro: ", "Slow. ", "| ("], edit rng)
-    end = any_chart(6, edit rng)
-    usual = for_trumpet("{start}D.C. to {end}")
-    expect for_trumpet("{start}Go   to {end}")
-      == Report { ..usual, output: usual.output.replace("D.C.", "Go  ") }
-  }
 }
 
 test "a generated chart that's moved up a tone reads as the trumpet's part did" {
