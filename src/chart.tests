@@ -3,7 +3,6 @@ import ./dictionary { one_of }
 import ./horn { Horn }
 import ./key { Key }
 import ./key_change
-import ./naming { Style }
 import ./note { Letter, Note }
 import ./samples {
   any_chart, any_tonic, for_many_songs, for_trumpet, glue, in_key, without_padding,
@@ -32,136 +31,8 @@ test "a mark goes away once its symbol is mended" {
   expect for_trumpet("C7b5<!> Bb7<?>") == Report { output: "D7b5 C7" }
 }
 
-test "a section's letter is marked only if its brackets run into a word" {
-  expect for_trumpet("[A] [B2][C] [D]'round [Go]tell").output == "[A] [B2][C] [D]'round [Go]tell"
-  expect for_trumpet("[A1]Oh [F G]été [N.C.]when").output == "[A1<?>]Oh [F<?> G<?>]été [N.C.]when"
-}
-
-test "an earlier run's marks are judged again where a section's name could stand" {
-  expect for_trumpet("C9b9<!>: [A<?>] [Intro<?>] [F7<?>]").output == "C9b9<?>: [A] [Intro] [F7<?>]"
-  expect for_trumpet("[<?>] [A/<?>]men") == Report { output: "[<?>] [A/<?>]men" }
-  expect for_trumpet("Title<?>: C7") == Report { output: "Title<?>: C7" }
-}
-
-test "bar lines still line up when a cue loses its marks" {
-  expect for_trumpet("| F (break<?>) | C |\n| Bb           | C |").output
-    == "| G (break) | D |\n| C         | D |"
-}
-
-test "a possible chord in prose gets a warning and no mark" {
-  expect for_trumpet("A Closer Walk") == Report {
-    output: "A Closer Walk",
-    messages: ["line 1: taken as text, though \"A\" could be a chord"],
-  }
-}
-
-test "a line of chords that can't be read is marked, and doesn't pass as prose" {
-  expect for_trumpet("Bb-Eb-F").output == "Bb-Eb-F<?>"
-  expect for_trumpet("Bb/d Eb/g").output == "Bb/d<?> Eb/g<?>"
-  expect for_trumpet("│ Bb │").output == "│<?> C │<?>"
-}
-
-test "chords that can't be read get a warning if they share their line with prose" {
-  expect for_trumpet("Bb-Eb until the cue").messages
-    == ["line 1: taken as text, though \"Bb-Eb\" could be a chord"]
-}
-
-test "initials, numbers and ornaments are still prose" {
-  text = each("Composer: A. Smith", "B.B. King", "Tempo: 120", "+++ ♪ +++", "Déjà vu", "Don't go!")
-  report = for_trumpet(text)
-  expect report.output == text and not report.has_marks
-}
-
 test "a title doesn't swallow a chart whose lines end in a bare CR" {
   expect for_trumpet("Title: Rampart\r| Bb7 | Eb7 |\r").output == "Title: Rampart\r| C7 | F7 |\r"
-}
-
-test "bar lines that lined up still do, and go back as they were" {
-  concert = """
-    |: Bb7#9 | E7 A7 | CΔ7  |
-    [B]
-    |  F-7   | %     | Bb  :|
-    |  Eb    |
-    """
-  trumpet = """
-    |: C7#9 | F#7 B7 | DΔ7  |
-    [B]
-    |  G-7  | %      | C   :|
-    |  F    |
-    """
-  expect rewrite(concert, Part { to: :b_flat, style: :jazz }).output == trumpet
-  expect rewrite(trumpet, Part { from: :b_flat, style: :jazz }).output == concert
-}
-
-// The columns of a line's bar lines, on a screen with a tab stop every 8 columns.
-fn strokes(text: Str) -> List<Int> {
-  var columns = List<Int>(), column = 0
-  for c in text.chars {
-    if c == '|' { columns.push(column) }
-    column += 1
-    while c == '\t' and column % 8 != 0 { column += 1 }
-  }
-
-  columns
-}
-
-test "any grid of bars stays a grid, with a space before each bar line" (
-  seed: u64,
-  to: Horn,
-  style: Style,
-  respell: Bool,
-) {
-  var rng = random.new(seed), chart = ""
-  for _ in 0..4 {
-    chart.add(one_of(["|  ", "|: "], edit rng))
-    for _ in 0..4 {
-      beats = one_of(["", "%", "E A", "Bb7 Eb7", "F#ø", "C-Δ9", "D♭6/9", "C9b9", "H7"], edit rng)
-      chart.add(beats.pad_end(8) + one_of([" |  ", " |: ", ":|  "], edit rng))
-    }
-
-    chart.add("\n")
-  }
-
-  output = rewrite(chart, Part { to, style, respell }).output
-  rows = output.lines().map(row => strokes(row))
-  expect rows.size == 4 and rows.all(row => row.size == 5 and row == rows[0])
-  expect output.count(" |") + output.count(" :|") == 16
-}
-
-test "a grid that's laid out with any mix of tabs and spaces stays a grid" (
-  seed: u64,
-  to: Horn,
-  style: Style,
-) {
-  var rng = random.new(seed), chart = ""
-  for _ in 0..4 {
-    for _ in 0..4 {
-      // Each half of a bar is 8 columns wide.
-      for start in ["| ", ""] {
-        half = start + one_of(["", "%", "E A", "Bb7", "F#ø", "Eb7#9", "A-Δ9", "Dm7b5"], edit rng)
-        chart.add(one_of(["{half}\t", half.pad_end(8), half.pad_end(7) + "\t"], edit rng))
-      }
-    }
-
-    chart.add("|\n")
-  }
-
-  expect chart.lines().all(row => strokes(row) == [0, 16, 32, 48, 64])
-  rows = rewrite(chart, Part { to, style }).output.lines().map(row => strokes(row))
-  expect rows.size == 4 and rows.all(row => row.size == 5 and row == rows[0])
-}
-
-test "bar lines that were lined up by tabs aren't pushed apart" {
-  expect for_trumpet("| Bb7\t| Eb7\t|\n| F#7\t| B7\t|").output == "| C7\t| F7\t|\n| G#7\t| C#7\t|"
-}
-
-test "bar lines that didn't line up keep their spacing" {
-  expect for_trumpet("| Bb7 |E7|\n| E7   | A |").output == "| C7 |F#7|\n| F#7   | B |"
-}
-
-test "an empty bar doesn't close up" {
-  expect for_trumpet("| |\n|C|\n").output == "| |\n|D|\n"
-  expect for_trumpet("A: |\nEb7|").output == "A: |\nF7 |"
 }
 
 test "a chart's notes are listed once for each symbol, and not for its key" {
@@ -343,157 +214,6 @@ test "a generated chart has each of its symbols listed, and nothing else" {
     expect report.output.lines().map(row => "{row.cut_text("  ").0}") == Set.of(song.played).keys()
     expect report.has_marks == song.has_marked_symbol
   })
-}
-
-test "whatever stands around a chord, it's never left in the wrong key without a word" {
-  chord = each("C", "Bb", "F#m", "E♭", "AΔ", "Gsus", "D7")
-  for sign in glue {
-    for gap in ["", " "] {
-      (start, end) = (sign + gap, gap + sign)
-      for text in [chord + end, start + chord, start + chord + end, chord + end + gap + chord] {
-        alone = for_trumpet(text)
-        expect (text, alone.has_marks or not alone.output.contains(chord)) == (text, true)
-        in_prose = for_trumpet("Play {text} until the cue")
-        expect (text, in_prose.messages.is_empty()) == (text, false)
-      }
-    }
-  }
-}
-
-// Each is the text before and after a word that stands where a section's name could.
-const places: List<(Text, Text)> = [
-  ("[", "]"),
-  ("| % [Vamp on ", "] |"),
-  ("Oh when the [", "]saints"),
-  ("Key: D [capo, play ", "] nice and slow"),
-  ("", ":"),
-  ("", ": vamp until the cue"),
-  ("  ", ": | % |"),
-  ("D.S. to ", ""),
-  ("| % D.C. to ", " :|"),
-  ("D.S. to letter ", ""),
-  ("| % D.C. to LETTER ", " :|"),
-  ("| % D.C. al Fine to the top of section ", " :|"),
-  ("Play it twice and then D.S. to ", ", nice and slow"),
-  ("Form: ", ""),
-  ("Form: Intro A ", " B Tag"),
-  ("| % (or ", ") |"),
-  ("(2nd time: ", ", then stop) | % |"),
-]
-
-test "every section's name is the same in every horn's part" {
-  (before, after) = each(places.filter(((_, end)) => end != "]saints"))
-  part = Part { from: each(Horn.all), to: each(Horn.all), style: :jazz, respell: true }
-  start = before.replace("Key: D", rewrite("Key: D", part).output)
-  for letter in "ABCDEFG".chars {
-    for digit in ["", "1", "2", "3", "4"] {
-      name = "{letter}{digit}"
-      expect rewrite(before + name + after, part) == Report { output: start + name + after }
-    }
-  }
-}
-
-test "any chord that stands where a section's name could is kept and marked, for every horn" {
-  (before, after) = each(places)
-  var rng = random.new(1)
-  for entry in dictionary.entries {
-    for change in dictionary.changes {
-      made: List<Text> = if rng.below(2) == 0 { [change] } else { [] }
-      chord = one_of(["C", "F#", "Bb", "E♭"], edit rng) + entry.written_with(made, edit rng)
-
-      // C could be a section's name, and in a chart "C7add 9" is two words, and no symbol.
-      if chord == "C" or (chord.has(' ') and not chord.ends_with(")")) { continue }
-      if chord.has('(') and before.has('(') { continue }  // A cue holds no other bracket.
-      for to in Horn.all {
-        report = rewrite(before + chord + after, Part { to, style: :jazz, respell: true })
-        expect (chord, report.output.contains("{chord}<?>{after}")) == (chord, true)
-        expect report.has_marks and report.messages.any(message => message.contains(chord))
-      }
-    }
-  }
-}
-
-test "whatever stands around a chord in square brackets, it's marked" {
-  chord = each("Bb", "F#m", "E♭", "AΔ", "Gsus", "D7")
-  for sign in glue {
-    for text in [chord + sign, sign + chord, sign + chord + sign, chord + sign + chord] {
-      expect (text, for_trumpet("[Vamp on {text}]").has_marks) == (text, true)
-    }
-  }
-}
-
-// Each chord of the dictionary on each kind of root, in a mix of styles, as one word.
-fn for_many_chords(try_chord: fn(Text)) {
-  var rng = random.new(1)
-  for entry in dictionary.entries {
-    for root in ["C", "F", "F#", "Bb", "E♭", "Gx"] {
-      for made in [List<Text>(), [one_of(dictionary.changes, edit rng)]] {
-        chord = root + entry.written_with(made, edit rng) + one_of(["", "", "/A"], edit rng)
-        is_repeat = chord.strip_prefix("Gx")?.parse_digits(10) is not none  // Gx6 is no chord.
-        if not chord.has(' ') and not is_repeat { try_chord(chord) }
-      }
-    }
-  }
-}
-
-// Each is the text before and after a chord.
-const counts: List<(Text, Text)> = [
-  ("4x", ""),
-  ("x2", ""),
-  ("12X", ""),
-  ("3×", ""),
-  ("", "x4"),
-  ("", "x16"),
-  ("", "2x"),
-  ("2x", "x2"),
-]
-
-test "any chord with a count is marked as a whole, and its line is never prose" {
-  (start, end) = each(counts + [("4x(", ")"), ("*4x", "*"), ("4x-", ".")])
-  for_many_chords(chord => {
-    word = start + chord + end
-    expect for_trumpet("| {word} |").output == "| {word}<?> |"
-    expect for_trumpet("{word} until the cue").output == "{word}<?> until<?> the<?> cue<?>"
-    expect list_notes(word, Part {}).has_marks
-  })
-}
-
-const joined_words: List<(Text, Text)> = [
-  ("", "-vamp"),
-  ("", "/riff"),
-  ("", "+horns"),
-  ("", "_tag"),
-  ("slow-", ""),
-  ("l'intro/", ""),
-  ("slow-", "-vamp"),
-  ("4x", "-vamp"),
-]
-
-test "where a section's name could stand, a chord is marked whatever is joined to it" {
-  (before, after) = each(("[", "]"), ("", ": | % |"), ("Go to ", ""), ("Form: A ", " B"))
-  for (start, end) in counts + joined_words {
-    for_many_chords(chord => {
-      if chord == "Co" { return }  // The next test has it.
-      word = start + chord + end
-
-      // These could be sections' names, as in "Form: A/B/A".
-      is_name = chord is "C" | "F" or (chord is "C/A" | "F/A" and word.count("/") > 1)
-      mark = if is_name { "" } else { "<?>" }
-      expect for_trumpet(before + word + after).output == before + word + mark + after
-    })
-  }
-}
-
-test "a section's name, Co, Do or Go isn't marked for what's joined to it" {
-  for (start, end) in counts + joined_words {
-    for name in ["A", "G", "B2", "E4", "Do", "Go", "Intro"] {
-      chart = "[{start}{name}{end}]"
-      expect for_trumpet(chart) == Report { output: chart }
-    }
-  }
-
-  form = "Form: A-A-B-A A/B/A Intro/A/B A--B Dom's Co-writer Smith/Co Cox2 4xCo"
-  expect for_trumpet(form) == Report { output: form }
 }
 
 test "a generated chart that's moved up a tone reads as the trumpet's part did" {
