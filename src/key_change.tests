@@ -1,3 +1,5 @@
+import ./samples { for_many_songs, in_key, without_padding }
+
 fn key_of(text: Str) -> Key { Key.read(text) else panic("{text} isn't a key") }
 
 fn change(from: Str, to: Str) -> KeyChange {
@@ -126,4 +128,24 @@ test "the first heading gives the old key if all of it is understood, and is ref
 fn refusal(chart: Str, new_key: Key) -> Text {
   _ = find(chart, :c, new_key) catch reason { return "{reason}" }
   "it wasn't refused"
+}
+
+test "a generated chart that's moved up a tone reads as the trumpet's part did" {
+  for_many_songs(song => {
+    report = in_key("Key: Ab\n{song.concert}", Key { tonic: Note(:b, -1) })
+    expect without_padding(report.output) == without_padding("Key: Bb\n{song.trumpet}")
+    expect report.has_marks == song.has_marks
+  })
+}
+
+test "a generated chart is moved from its own key, unless it has a heading that's unclear" {
+  for_many_songs(song => {
+    up_a_tone = Key { tonic: Note(:b, -1), is_minor: song.is_minor else false }
+    change = find("{song.concert}\nKey: Ab", :c, up_a_tone) catch :unclear(line_number) {
+      expect song.concert.lines()[line_number - 1].lower_ascii().contains("key")
+      return
+    }
+
+    expect change == KeyChange { from: Note(:a, -1), to: up_a_tone.tonic }
+  })
 }
