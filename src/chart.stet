@@ -2,6 +2,7 @@
 import ./grid { Cell, Row }
 import ./key { Key }
 import ./line { Line }
+import ./line_breaks
 import ./listing { Entry }
 import ./marks { Marked }
 import ./part { Part }
@@ -20,14 +21,14 @@ pub fn list_notes(chart: Str, part: Part) -> Report {
 fn find_entries(chart: Str, part: Part, edit warnings: Report) -> Set<Entry> {
   // These are just the chords that `rewrite` arranges, each by the key that it has there.
   claim every entry: Entry {
-    result.has(entry) == is_in_lines(entry, line.split(chart), part)
+    result.has(entry) == is_in_lines(entry, line_breaks.split(chart), part)
   }
 
   var entries = Set<Entry>(), home: Key? = none
-  for index, text in line.split(chart) {
-    invariant home == key_after_lines(line.split(chart)[..index], part)
+  for index, text in line_breaks.split(chart) {
+    invariant home == key_after_lines(line_breaks.split(chart)[..index], part)
     invariant every entry: Entry {
-      entries.has(entry) == is_in_lines(entry, line.split(chart)[..index], part)
+      entries.has(entry) == is_in_lines(entry, line_breaks.split(chart)[..index], part)
     }
 
     spec start = home
@@ -70,14 +71,16 @@ spec fn is_in(entry: Entry, found: [Piece], part: Part, start: Key?) -> Bool {
 
 // Rewrites the chart for one player, changing only its chords and the padding before bar lines.
 pub fn rewrite(chart: Str, part: Part) -> Report {
-  claim grid.ink(result.output.bytes) == ink_for_lines(line.split(chart), part)
-  claim result.has_marks == line.split(chart).any(text => any_needs_mark(line.read(text).pieces))
+  claim grid.ink(result.output.bytes) == ink_for_lines(line_breaks.split(chart), part)
+  claim result.has_marks
+    == line_breaks.split(chart).any(text => any_needs_mark(line.read(text).pieces))
 
   var report = Report {}, rows = List<Row>(), home: Key? = none
-  for index, text in line.split(chart) {
+  for index, text in line_breaks.split(chart) {
     // The rows so far are what the lines so far should become.
-    invariant rows.flat_map(row => row.ink()) == ink_for_lines(line.split(chart)[..index], part)
-    invariant home == key_after_lines(line.split(chart)[..index], part)
+    invariant rows.flat_map(row => row.ink())
+      == ink_for_lines(line_breaks.split(chart)[..index], part)
+    invariant home == key_after_lines(line_breaks.split(chart)[..index], part)
 
     rows.push(rewrite_line(text, part, index + 1, edit home, edit report))
   }

@@ -6,6 +6,7 @@ import ./line
 import ./marks
 import ./pieces { Piece }
 import ./symbol
+import ./wording
 
 pub fn is_on(text: Str) -> Bool {
   not line.is_comment(text) and split(marks.remove_all(text)) is not none
@@ -70,5 +71,5 @@ fn is_label(all: [Piece], at: Int) -> Bool {
 // Whether the text has no sharp or flat, and no letters but those of the words that are allowed.
 fn says_only(text: Str, is_allowed: fn(Str) -> Bool) -> Bool {
   not text.chars.any(c => c is '#' | '♯' | '♭' | '𝄪' | '𝄫')
-    and line.names_in(text).all(word => is_allowed(word))
+    and wording.tokens_in(text).all(word => is_allowed(word))
 }

@@ -4,6 +4,7 @@ import ./line
 import ./marks
 import ./pieces { Piece }
 import ./sections
+import ./wording
 
 // How many brackets are open.
 type Depth = Int
@@ -20,8 +21,8 @@ type Reader {
 pub fn keep(edit all: List<Piece>) {
   claim pieces.joined(all) == pieces.joined(old all)
 
-  if not all.any(piece => line.is_keyword(piece.text, "to")) { return }
-  has_bar = line.has_bar(all)
+  if not all.any(piece => wording.is_keyword(piece.text, "to")) { return }
+  has_bar = pieces.has_bar(all)
   var reader = Reader {}
   for at in 0..all.size {
     word = all[at].text
@@ -34,7 +35,7 @@ pub fn keep(edit all: List<Piece>) {
     } else if could_start_jump(all, at) {
       if all[at].kind == :word { all[at].kind = :name }  // Go would be a chord.
       reader.start = reader.start else reader.depth
-    } else if reader.start is not none and line.is_keyword(word, "to") {
+    } else if reader.start is not none and wording.is_keyword(word, "to") {
       reader.begin_jump()
     } else if reader.jump is not none and reader.key is none {
       if not has_bar and line.is_key_with_colon(all, at) {
@@ -49,12 +50,12 @@ pub fn keep(edit all: List<Piece>) {
 // Nothing but blanks may stand between a Go and its "to".
 fn could_start_jump(all: [Piece], at: Int) -> Bool {
   word = all[at].text
-  line.is_keyword(word, "d.s.")
-    or line.is_keyword(word, "d.c.")
-    or (line.is_keyword(word, "go")
+  wording.is_keyword(word, "d.s.")
+    or wording.is_keyword(word, "d.c.")
+    or (wording.is_keyword(word, "go")
       and all[at + 1..] is [gap, next, ..]
       and gap.text.is_blank()
-      and line.is_keyword(next.text, "to"))
+      and wording.is_keyword(next.text, "to"))
 }
 
 fn Reader.begin_jump(edit self) {
@@ -84,7 +85,7 @@ fn Reader.keep_name(edit self, edit piece: Piece) {
     piece.is_in_jump = true
   }
 
-  if sections.is_section_letter(marks.remove(piece.text)) {
+  if wording.is_section_letter(marks.remove(piece.text)) {
     piece.is_after_target = @unnamed is none
     @unnamed = none
   }

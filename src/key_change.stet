@@ -3,6 +3,7 @@ import ./heading
 import ./horn { Horn }
 import ./key { Key }
 import ./line
+import ./line_breaks
 import ./marks
 import ./note { Note }
 import ./symbol { Symbol }
@@ -41,16 +42,16 @@ fn mode(of: Key) -> Str {
 
 // The change that takes a chart for the `from` horn to `new_key`. It never guesses the old key.
 pub fn find(chart: Str, from: Horn, new_key: Key) -> KeyChange {
-  claim succeeds == (first_key(line.split(chart))?.is_minor == new_key.is_minor)
+  claim succeeds == (first_key(line_breaks.split(chart))?.is_minor == new_key.is_minor)
 
   // The change starts from the very note that sounds when that horn reads the chart's key.
   claim if succeeds {
-    first_key(line.split(chart)) is some(old_key)
+    first_key(line_breaks.split(chart)) is some(old_key)
       and horn.sound_alike(old_key.tonic, from, result.from, :c)
       and result.to == new_key.tonic
   }
 
-  for index, text in line.split(chart) {
+  for index, text in line_breaks.split(chart) {
     if not heading.is_on(text) { continue }
     all = line.read(text).pieces
     at = all.find_where(piece => piece.is_key) else fail Refusal.unclear(index + 1)

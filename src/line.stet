@@ -1,8 +1,7 @@
-// Splits a chart into lines, and decides which words of each are meant as chords.
+// Decides which words of a line are meant as chords.
 //
 // Nothing here depends on a chord's root or style, so a rewritten chart is read as its original
 // was.
-import scan
 import unicode
 import ./counts
 import ./cues
@@ -10,39 +9,12 @@ import ./jumps
 import ./marks
 import ./pieces { Piece }
 import ./symbol
+import ./wording
 
 pub data Line {
   pieces: List<Piece>,  // Each `:word` among them is meant as a chord.
   // A word that could be a chord, on a line that was taken as prose.
   passed_over: Str? = none,
-}
-
-// Each line keeps its ending.
-pub fn split(chart: Str) -> List<Str> {
-  claim result.flat_map(text => text.bytes) == chart.bytes
-
-  var lines = List<Str>(), rest = chart
-  while not rest.is_empty() {
-    text = first_line(rest)
-    lines.push(text)
-    rest = rest[text.size..]
-  }
-
-  lines
-}
-
-fn first_line(text: Str) -> Str {
-  claim text.starts_with(result)
-
-  var scanner = scan.new(text)
-  _ = scanner.eat_chars_while(c => not is_line_break(c))
-  if not scanner.eat("\r\n") { _ = scanner.next() }
-  scanner.text_since(0)
-}
-
-// These are all of Unicode's. Word processors use some of the rarer ones.
-fn is_line_break(c: Char) -> Bool {
-  c is '\n' | '\r' | '\u{b}' | '\u{c}' | '\u{85}' | '\u{2028}' | '\u{2029}'
 }
 
 pub fn read(text: Str) -> Line {
@@ -52,7 +24,7 @@ pub fn read(text: Str) -> Line {
 
   var all = pieces.split(text)
   jumps.keep(edit all)
-  if has_bar(all) {
+  if pieces.has_bar(all) {
     // Cues come last, so that the "(minor)" or "(flat)" after a key still has its say.
     var line = judge(all)
     cues.keep(edit line.pieces)
@@ -85,9 +57,9 @@ fn judge(take all: List<Piece>) -> Line {
   if find_key_heading(line.pieces) is some(last) {
     line.keep_names(last + 1)
     key_at = line.find_key()
-    if has_bar(line.pieces) { line.restore_suffixes() }
+    if pieces.has_bar(line.pieces) { line.restore_suffixes() }
   } else if find_label(line.pieces) is some(at) {
-    is_form = is_keyword(line.pieces[at].text, "form") and not has_bar(line.pieces)
+    is_form = wording.is_keyword(line.pieces[at].text, "form") and not pieces.has_bar(line.pieces)
     line.keep_names(if is_form { line.pieces.size } else { at + 1 })
   }
 
@@ -102,7 +74,7 @@ fn Line.keep_if_prose(edit self, key_at: Int?) {
 
   // The key is transposed whatever follows it, so it has no say in whether the rest is prose.
   rest = @pieces[if key_at is some(at) { at + 1 } else { 0 }..]
-  if has_bar(rest) { return }
+  if pieces.has_bar(rest) { return }
   words = rest.filter(piece => piece.kind == :word).map(piece => marks.remove(piece.text))
 
   if not is_prose(words) and not is_prose(words + words_of_jumps(rest)) { return }
@@ -115,15 +87,7 @@ fn Line.keep_if_prose(edit self, key_at: Int?) {
 // doesn't, even if an old mark made a word of it.
 fn words_of_jumps(all: [Piece]) -> List<Str> {
   words = all.filter(piece => piece.is_in_jump).map(piece => marks.remove(piece.text))
-  words.filter(word => not is_keyword(word, "letter") and not pieces.is_sign(word))
-}
-
-pub fn has_bar(all: [Piece]) -> Bool { all.any(piece => piece.kind == :bar) }
-
-// The piece after this one, past any blanks and opening round brackets.
-pub fn find_next(all: [Piece], at: Int) -> Int? {
-  skipped = try all[at + 1..].find_where(piece => piece.text != "(" and not piece.text.is_blank())
-  at + 1 + skipped
+  words.filter(word => not wording.is_keyword(word, "letter") and not pieces.is_sign(word))
 }
 
 // Takes each word before `end` as a name.
@@ -138,17 +102,17 @@ fn Line.keep_names(edit self, end: Int) {
 // The last word of the "Key:" or "Key of" that starts the line, if it announces the key.
 fn find_key_heading(all: [Piece]) -> Int? {
   at = try all.find_where(piece => not piece.text.is_blank())
-  if not is_keyword(all[at].text, "key") { return none }
-  if find_label(all) == at or (is_key_with_colon(all, at) and not has_bar(all)) { return at }
+  if not wording.is_keyword(all[at].text, "key") { return none }
+  if find_label(all) == at or (is_key_with_colon(all, at) and not pieces.has_bar(all)) { return at }
   of = try find_next(all, at)
-  if is_keyword(all[of].text, "of") and is_before_symbol(all, of) { of } else { none }
+  if wording.is_keyword(all[of].text, "of") and is_before_symbol(all, of) { of } else { none }
 }
 
 // Whether "Key:" and then a chord symbol start at this piece.
 pub fn is_key_with_colon(all: [Piece], at: Int) -> Bool {
   all[at].kind == :word
     and all.get(at + 1)?.text == ":"
-    and is_keyword(all[at].text, "key")
+    and wording.is_keyword(all[at].text, "key")
     and is_before_symbol(all, at + 1)
 }
 
@@ -190,11 +154,9 @@ const minor_words: List<Text> = ["minor", "min", "mi", "m"]
 
 // On a line with bar lines, the m of "Key: B m" gets a mark, and it's still minor on the way back.
 fn says_minor(word: Str) -> Bool {
-  bare = marks.remove(word).trim_end_chars(full_stops)
+  bare = marks.remove(word).trim_end_chars(wording.full_stops)
   bare != "M" and minor_words.has(bare.lower_ascii())
 }
-
-pub const full_stops = ascii_set(".;!?")
 
 // Finds the words from the key up to any bar line that are marked for changing its meaning. The b
 // of "Key: E b" is marked too, unless it's part of some prose.
@@ -224,7 +186,7 @@ fn Line.keep_prose(edit self, is_after_key: Bool) {
 
 fn changes_key(word: Str) -> Bool {
   bare = marks.remove(word).lower_ascii()
-  key_changers.has(bare) or names_in(bare).any(name => key_changers.has(name))
+  key_changers.has(bare) or wording.tokens_in(bare).any(name => key_changers.has(name))
 }
 
 // "Concert key: Bb" would be false once transposed, so its first word gets marked. This is called
@@ -236,7 +198,9 @@ fn Line.mark_concert(edit self) {
   if ends_with_concert(marks.remove(@pieces[at].text)) { @pieces[at].kind = :word }
 }
 
-pub fn ends_with_concert(text: Str) -> Bool { is_keyword(split_last_word(text).1, "concert") }
+pub fn ends_with_concert(text: Str) -> Bool {
+  wording.is_keyword(split_last_word(text).1, "concert")
+}
 
 // Splits off the letters that end the text, if any do.
 pub fn split_last_word(text: Str) -> (Str, Str) {
@@ -248,15 +212,10 @@ const whole_line_labels: List<Text> = ["title", "composer", "arranger"]
 fn is_kept_whole(text: Str) -> Bool {
   is_comment(text)
     or (unicode.trim(text).cut(':') is (label, some(_))
-      and whole_line_labels.any(known => is_keyword(label, known)))
+      and whole_line_labels.any(known => wording.is_keyword(label, known)))
 }
 
 pub fn is_comment(text: Str) -> Bool { unicode.trim(text).starts_with("#") }
-
-// Capitals don't matter, and nor does a mark from an earlier run.
-pub fn is_keyword(word: Str, keyword: Str) -> Bool {
-  marks.remove(word).equals_no_case_ascii(keyword)
-}
 
 // A label is a line's first word, if a colon follows it, as in "Intro: C7".
 fn find_label(all: [Piece]) -> Int? {
@@ -297,7 +256,7 @@ fn likeness(word: Str) -> Likeness {
 
   if holds_counted_chord(word) { return :chord }
   if is_chord_in_any_case(word) { return :either }
-  found = names_in(word)
+  found = wording.tokens_in(word)
   if found.is_empty() { return :wordless }
   if found.all(name => is_chord_in_any_case(name)) { :garbled } else { :english }
 }
@@ -308,23 +267,21 @@ pub fn is_chord_in_any_case(word: Str) -> Bool {
 }
 
 fn holds_chord(word: Str) -> Bool {
-  symbol.parse(word) is not none or names_in(word).any(name => symbol.parse(name) is not none)
+  symbol.parse(word) is not none
+    or wording.tokens_in(word).any(name => symbol.parse(name) is not none)
 }
 
 // Whether the word holds both a count and a chord, as 4xF7 and "4x(F)" do.
 fn holds_counted_chord(word: Str) -> Bool {
   if not word.bytes.any(byte => byte.is_digit()) { return false }
-  var parts = names_in(word)
+  var parts = wording.tokens_in(word)
   parts.push(word)
   parts.any(part => counts.remove(part) != part)
     and parts.any(part => symbol.parse(counts.remove(part)) is not none)
 }
 
-// The parts of a word that have letters, such as the Bb7 and the F#m of "*Bb7-F#m*".
-pub fn names_in(word: Str) -> List<Str> {
-  unicode
-    .split_where(word, c => not is_in_name(c))
-    .filter(name => name.chars.any(c => unicode.is_letter(c)))
+// The piece after this one, past any blanks and opening round brackets.
+pub fn find_next(all: [pieces.Piece], at: Int) -> Int? {
+  skipped = try all[at + 1..].find_where(piece => piece.text != "(" and not piece.text.is_blank())
+  at + 1 + skipped
 }
-
-pub fn is_in_name(c: Char) -> Bool { unicode.is_letter(c) or c.is_digit() or c is '#' | '♯' | '♭' }

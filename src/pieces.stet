@@ -145,3 +145,5 @@ pub fn is_sign(word: Str) -> Bool {
 fn is_number(text: Str) -> Bool {
   not text.is_empty() and text.bytes.all(byte => byte.is_digit())
 }
+
+pub fn has_bar(all: [Piece]) -> Bool { all.any(piece => piece.kind == :bar) }

@@ -6,6 +6,7 @@ import ./horn { Horn }
 import ./key { Key }
 import ./key_change
 import ./line
+import ./line_breaks
 import ./part { Part }
 import ./samples { any_tonic }
 
@@ -77,7 +78,7 @@ test "a symbol that gets one name in two keys is listed once" {
 
 // The words of a chart that are meant as chords, in order, with their marks.
 fn chords_in(chart: Str) -> List<Text> {
-  line.split(chart).flat_map(text => {
+  line_breaks.split(chart).flat_map(text => {
     words = line.read(text).pieces.filter(piece => piece.kind == :word and not piece.is_key)
     words.map(piece => "{piece.text}")
   })

@@ -5,6 +5,7 @@ import ./dictionary { one_of }
 import ./horn { Horn }
 import ./key { Key }
 import ./line
+import ./line_breaks
 import ./marks
 import ./naming { Style }
 import ./part { Part }
@@ -13,7 +14,7 @@ import ./symbol
 
 // What each word that's meant as a chord is read as, in order.
 fn readings(chart: Str) -> List<symbol.Symbol?> {
-  line.split(chart).flat_map(text => {
+  line_breaks.split(chart).flat_map(text => {
     words = line.read(text).pieces.filter(piece => piece.kind == :word)
     words.map(piece => symbol.parse(marks.remove(piece.text)))
   })

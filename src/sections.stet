@@ -6,6 +6,7 @@ import ./line
 import ./marks { Marked }
 import ./pieces { Piece }
 import ./symbol
+import ./wording
 
 pub fn write(name: Piece) -> Marked {
   spec bare = unmarked(name)
@@ -26,7 +27,7 @@ pub fn write(name: Piece) -> Marked {
   }
 
   written = unmarked(name)
-  is_doubtful = if is_section_letter(written) {
+  is_doubtful = if wording.is_section_letter(written) {
     name.is_before_letter or name.is_after_target
   } else {
     holds_chord(written) or joins_chord(written)
@@ -47,18 +48,16 @@ spec fn could_name_section(word: Str) -> Bool {
   (word.size == 1 or (word.size == 2 and '1' <= word[1] <= '4')) and 'A' <= word[0] <= 'G'
 }
 
-pub fn is_section_letter(word: Str) -> Bool { word.bytes is ['A'..='G'] | ['A'..='G', '1'..='4'] }
-
 fn is_chord(word: Str) -> Bool {
-  not is_section_letter(word) and word is not "Do" | "Go" and symbol.parse(word) is not none
+  not wording.is_section_letter(word) and word is not "Do" | "Go" and symbol.parse(word) is not none
 }
 
 // "Gm7." and "Bb-Eb" aren't symbols, but they hold chords. "Co-writer" and "Dom's" don't.
 fn holds_chord(word: Str) -> Bool {
   is_chord(word)
-    or is_chord(word.trim_end_chars(line.full_stops))
+    or is_chord(word.trim_end_chars(wording.full_stops))
     or unicode.split_where(word, c => is_separator(c)).any(part => {
-      names = line.names_in(part)
+      names = wording.tokens_in(part)
       is_chord(part)
         or (names.any(name => is_chord(name))
           and names.all(name => line.is_chord_in_any_case(name)))
@@ -76,7 +75,7 @@ fn joins_chord(word: Str) -> Bool {
   is_list = word.count("/") > 1
   var rest = word
   while not rest.is_empty() {
-    (name, after) = unicode.split_prefix_where(rest, c => line.is_in_name(c))
+    (name, after) = unicode.split_prefix_where(rest, c => wording.is_in_token(c))
     chords = possible_chords(name, after, is_list).map(text => "{counts.remove(text)}")
     if chords.any(chord => chord != "Co" and is_chord(chord)) { return true }
     rest = after[after.first_chars(1).size..]
@@ -91,10 +90,10 @@ const round_brackets = ascii_set("()")
 // or brackets to make it a chord, as in F-7 and F(b9).
 fn possible_chords(name: Str, after: Str, is_list: Bool) -> List<Text> {
   sign = after.first_chars(1)
-  (next, rest) = unicode.split_prefix_where(after[sign.size..], c => line.is_in_name(c))
+  (next, rest) = unicode.split_prefix_where(after[sign.size..], c => wording.is_in_token(c))
   match sign {
     "'" | "’" if not next.is_empty() and name.chars.all(c => unicode.is_letter(c)) => []  // Dom's
-    "/" if is_list and is_section_letter(counts.remove(next)) => [name]                   // A/B/A
+    "/" if is_list and wording.is_section_letter(counts.remove(next)) => [name]           // A/B/A
     "-" if next.is_empty() and rest.starts_with("-") => [name]                            // A--B
     "(" if after[1..].find_in(round_brackets) is some(at) => [name, name + after[..at + 2]]
     else => [name, name + sign + next]
