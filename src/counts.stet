@@ -1,11 +1,30 @@
-// Counts of repeats that are joined to a word, as in 4xF7 and F7x4.
-import ./symbol
+// Recognizes counts of repeats, alone as in x2, or joined to a word as in 4xF7 and F7x4.
 
 const digits = ascii_set("0123456789")
 const times_signs: List<Text> = ["x", "X", "×"]
 
-// The word without a count at either end.
-pub fn remove(word: Str) -> Str { remove_last(remove_first(word)) }
+// Whether the word is just a count. Only a small x will do here, so that X2 is marked.
+pub fn is_count(word: Str) -> Bool {
+  strip_last_count(word, "x") == "" or strip_first_count(word, "x") == ""
+}
+
+// The F7 of F7x4, if the word ends with this sign and then a number.
+pub fn strip_last_count(word: Str, times: Str) -> Str? {
+  start = word.trim_end_chars(digits)
+  if start.size == word.size { none } else { start.strip_suffix(times) }
+}
+
+// The F7 of 4xF7, if the word starts with a number and then this sign.
+fn strip_first_count(word: Str, times: Str) -> Str? {
+  size = word.skip(0, digits)
+  if size == 0 { none } else { word[size..].strip_prefix(times) }
+}
+
+// The word without a count at either end, with any sign for times on either side of its number.
+// `is_chord` settles where the count of F72x begins.
+pub fn remove(word: Str, is_chord: fn(Str) -> Bool) -> Str {
+  remove_last(remove_first(word), is_chord)
+}
 
 fn remove_first(word: Str) -> Str {
   for times in times_signs {
@@ -13,17 +32,15 @@ fn remove_first(word: Str) -> Str {
       return rest.trim_start_chars(digits)
     }
 
-    size = word.skip(0, digits)
-    if size > 0 and word[size..].strip_prefix(times) is some(rest) { return rest }
+    if strip_first_count(word, times) is some(rest) { return rest }
   }
 
   word
 }
 
-fn remove_last(word: Str) -> Str {
+fn remove_last(word: Str, is_chord: fn(Str) -> Bool) -> Str {
   for times in times_signs {
-    start = word.trim_end_chars(digits)
-    if start != word and start.strip_suffix(times) is some(rest) { return rest }
+    if strip_last_count(word, times) is some(rest) { return rest }
 
     numbered = word.strip_suffix(times) else continue
     rest = numbered.trim_end_chars(digits)
@@ -31,7 +48,7 @@ fn remove_last(word: Str) -> Str {
 
     // The digits of F72x may be the chord's, all but the last.
     longest = numbered[..numbered.size - 1]
-    return if symbol.parse(longest) is none { rest } else { longest }
+    return if is_chord(longest) { longest } else { rest }
   }
 
   word

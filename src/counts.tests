@@ -5,6 +5,11 @@ import ./part { Part }
 import ./report { Report }
 import ./samples { for_trumpet }
 
+test "a count that stands alone is a number with a small x on one side" {
+  expect is_count(each("x2", "12x"))
+  expect not is_count(each("", "x", "2", "X2", "2×", "2x2", "x2x", "Fx2", "2xF"))
+}
+
 // Each chord of the dictionary on each kind of root, in a mix of styles, as one word.
 fn for_many_chords(try_chord: fn(Text)) {
   var rng = random.new(1)

@@ -3,7 +3,7 @@
 // Nothing here depends on a chord's root or style, so a rewritten chart is read as its original
 // was.
 import unicode
-import ./counts
+import ./chord_search
 import ./cues
 import ./jumps
 import ./marks
@@ -79,7 +79,7 @@ fn Line.keep_if_prose(edit self, key_at: Int?) {
 
   if not is_prose(words) and not is_prose(words + words_of_jumps(rest)) { return }
 
-  @passed_over = words.first_where(word => holds_chord(word))
+  @passed_over = words.first_where(word => chord_search.has_any_symbol(word))
   @keep_prose(is_after_key: key_at is not none)
 }
 
@@ -185,8 +185,7 @@ fn Line.keep_prose(edit self, is_after_key: Bool) {
 }
 
 fn changes_key(word: Str) -> Bool {
-  bare = marks.remove(word).lower_ascii()
-  key_changers.has(bare) or wording.tokens_in(bare).any(name => key_changers.has(name))
+  wording.word_or_any_token(marks.remove(word).lower_ascii(), text => key_changers.has(text))
 }
 
 // "Concert key: Bb" would be false once transposed, so its first word gets marked. This is called
@@ -254,30 +253,11 @@ fn likeness(word: Str) -> Likeness {
     return :chord
   }
 
-  if holds_counted_chord(word) { return :chord }
-  if is_chord_in_any_case(word) { return :either }
-  found = wording.tokens_in(word)
-  if found.is_empty() { return :wordless }
-  if found.all(name => is_chord_in_any_case(name)) { :garbled } else { :english }
-}
-
-pub fn is_chord_in_any_case(word: Str) -> Bool {
-  first = word.first_chars(1)
-  symbol.parse(first.upper_ascii() + word[first.size..]) is not none
-}
-
-fn holds_chord(word: Str) -> Bool {
-  symbol.parse(word) is not none
-    or wording.tokens_in(word).any(name => symbol.parse(name) is not none)
-}
-
-// Whether the word holds both a count and a chord, as 4xF7 and "4x(F)" do.
-fn holds_counted_chord(word: Str) -> Bool {
-  if not word.bytes.any(byte => byte.is_digit()) { return false }
-  var parts = wording.tokens_in(word)
-  parts.push(word)
-  parts.any(part => counts.remove(part) != part)
-    and parts.any(part => symbol.parse(counts.remove(part)) is not none)
+  if chord_search.has_symbol_and_count(word) { return :chord }
+  if chord_search.is_symbol_in_any_case(word) { return :either }
+  tokens = wording.tokens_in(word)
+  if tokens.is_empty() { return :wordless }
+  if chord_search.are_symbols_in_any_case(tokens) { :garbled } else { :english }
 }
 
 // The piece after this one, past any blanks and opening round brackets.

@@ -1,6 +1,7 @@
 // Splits a line of a chart into bar lines, words that should be chords, and everything else.
 import scan { Scanner }
 import unicode
+import ./counts
 
 pub type Kind =
   | bar
@@ -137,9 +138,8 @@ pub fn is_sign(word: Str) -> Bool {
   word.chars.all(c => beat_marks.contains("{c}"))
     or directions.any(direction => word.equals_no_case_ascii(direction))
     or (word.cut('/') is (beats, some("2" | "4" | "8" | "16")) and is_number(beats))
-    or is_number(
-      word.strip_suffix(".") else word.strip_suffix("x") else word.strip_prefix("x") else ""
-    )
+    or (word.strip_suffix(".") is some(ending) and is_number(ending))
+    or counts.is_count(word)
 }
 
 fn is_number(text: Str) -> Bool {

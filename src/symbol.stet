@@ -1,4 +1,5 @@
 // A whole chord symbol: a root, what's stacked above it, and perhaps a separate bass note.
+import ./counts
 import ./meaning
 import ./naming { Style }
 import ./note { Note }
@@ -49,8 +50,7 @@ spec fn Body.means(self, found: [Word]) -> Bool {
 
 // Gx4 and F#x4 may be G and F# four times, and not chords on a double or triple sharp.
 fn could_be_repeat(text: Str) -> Bool {
-  (name, some(count)) = text.cut_last('x') else return false
-  not count.is_empty() and count.bytes.all(byte => byte.is_digit()) and note.parse(name) is not none
+  counts.strip_last_count(text, "x") is some(name) and note.parse(name) is not none
 }
 
 // Any other slash, as in C6/9, is part of the suffix.

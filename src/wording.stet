@@ -20,3 +20,7 @@ pub fn tokens_in(word: Str) -> List<Str> {
 }
 
 pub fn is_in_token(c: Char) -> Bool { unicode.is_letter(c) or c.is_digit() or c is '#' | '♯' | '♭' }
+
+pub fn word_or_any_token(word: Str, is_wanted: fn(Str) -> Bool) -> Bool {
+  is_wanted(word) or tokens_in(word).any(token => is_wanted(token))
+}
