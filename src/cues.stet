@@ -1,10 +1,9 @@
 // Finds the cues on a line with bar lines, such as "(break)" and "(2nd time only)".
+import ./brackets { brackets_and_bars }
 import ./marks
 import ./naming { Style }
 import ./pieces { Piece }
 import ./symbol
-
-const brackets_and_bars = ascii_set("()[]|")
 
 // Which pieces are a cue's two brackets.
 data Cue { open: Int, close: Int }
@@ -21,7 +20,7 @@ spec fn is_cue(all: [Piece], open: Int, close: Int) -> Bool {
     and all[open + 1].text.size > 0
     and ('a' <= all[open + 1].text[0] <= 'z' or all[open + 1].text[0].is_digit())
     and every at in open + 1..close { all[at].text.find_in(brackets_and_bars) is none }
-    and find_suffix_end(all, open) is none
+    and brackets.find_suffix_end(all, open) is none
 }
 
 spec fn is_in_cue(all: [Piece], at: Int) -> Bool {
@@ -31,7 +30,7 @@ spec fn is_in_cue(all: [Piece], at: Int) -> Bool {
 }
 
 // Takes the words of each cue as names, like those in square brackets.
-pub fn keep(edit all: List<Piece>) {
+pub fn classify(edit all: List<Piece>) {
   claim pieces.joined(all) == pieces.joined(old all)
 
   // A cue hides nothing before or after it.
@@ -54,11 +53,11 @@ pub fn keep(edit all: List<Piece>) {
       }
     }
 
-    keep_one(edit all, cue)
+    classify_one(edit all, cue)
   }
 }
 
-fn keep_one(edit all: List<Piece>, cue: Cue) {
+fn classify_one(edit all: List<Piece>, cue: Cue) {
   claim pieces.joined(all) == pieces.joined(old all)
   claim all.size == (old all).size
   claim every at, piece in old all {
@@ -82,34 +81,6 @@ fn keep_one(edit all: List<Piece>, cue: Cue) {
 // The flat of "Key: E (flat)" stays a word, so that it's marked as unreadable.
 spec fn can_be_name(piece: Piece) -> Bool { piece.kind is :word | :name and not piece.changes_key }
 
-// The brackets of "(or C7(b9))" make no cue, but would if the chord were rewritten as D7b9, and
-// then it wouldn't transpose back (rule 3 in NOTES.md). So such a chord is taken as a name, and
-// marked.
-pub fn prevent_new(edit all: List<Piece>) {
-  claim pieces.joined(all) == pieces.joined(old all)
-
-  if not all.any(piece => piece.kind == :word and piece.text.has('(')) { return }
-  for open in 0..all.size {
-    if not can_open(all, open) { continue }
-    size = all[open + 1..].find_where(piece => {
-      piece.kind == :bar or piece.text is "(" | ")" | "[" | "]"
-    }) else continue
-
-    close = open + 1 + size
-    if all[close].text != ")" { continue }
-    for edit piece in all[open..close] {
-      if piece.kind == :word and could_lose_brackets(piece.text) { piece.kind = :name }
-    }
-  }
-}
-
-fn could_lose_brackets(word: Str) -> Bool {
-  word.has('(')
-    and symbol.parse(marks.remove(word)) is some(chord)
-    and chord.body is :playable(stack)
-    and Style.all.any(style => not naming.suffix(stack, style).has('('))
-}
-
 fn find(all: [Piece]) -> List<Cue> {
   claim every cue: Cue { result.has(cue) == is_cue(all, cue.open, cue.close) }
 
@@ -119,7 +90,7 @@ fn find(all: [Piece]) -> List<Cue> {
       found.has(cue) == (cue.open < open and is_cue(all, cue.open, cue.close))
     }
 
-    if can_open(all, open) and find_close(all, open) is some(close) {
+    if can_open(all, open) and brackets.find_close(all, open) is some(close) {
       found.push(Cue { open, close })
     }
   }
@@ -132,22 +103,7 @@ fn can_open(all: [Piece], at: Int) -> Bool {
     and is_set_apart(all, at)
     and all.get(at + 1) is some(first)
     and first.text.get(0) is some('a'..='z' | '0'..='9')
-    and find_suffix_end(all, at) is none
-}
-
-// Where the brackets that open here close, if they could be the end of the chord before them, as in
-// "C7 (b9)". They're tried on a C, so that the answer is the same in every key and style.
-pub fn find_suffix_end(all: [Piece], open: Int) -> Int? {
-  if all[open].text != "(" or not follows_chord(all, open) { return none }
-  close = try find_close(all, open)
-  suffix = marks.remove_all(pieces.text_of(all[open..close + 1]))
-  if symbol.parse("C{suffix}") is none { none } else { close }
-}
-
-// Whether only blanks stand between a chord and this piece. A key is no chord.
-fn follows_chord(all: [Piece], at: Int) -> Bool {
-  before = all[..at].last_where(piece => not piece.text.is_blank()) else return false
-  before.kind == :word and not before.is_key and symbol.parse(marks.remove(before.text)) is not none
+    and brackets.find_suffix_end(all, at) is none
 }
 
 // Whether this piece starts the line, or follows a blank or a bar line. The ] of |] is part of one.
@@ -158,9 +114,24 @@ fn is_set_apart(all: [Piece], at: Int) -> Bool {
     or (before.text == "]" and all.get(at - 2)?.kind == :bar)
 }
 
-fn find_close(all: [Piece], open: Int) -> Int? {
-  after = all[open + 1..]
-  inside = try after.find_where(piece => piece.text.find_in(brackets_and_bars) is not none)
-  close = open + 1 + inside
-  if all[close].text == ")" { close } else { none }
+// The brackets of "(or C7(b9))" make no cue, but would if the chord were rewritten as D7b9, and
+// then it wouldn't transpose back (rule 3 in NOTES.md). So such a chord is kept, and marked.
+pub fn hold_chords_that_would_make_cues(edit all: List<Piece>) {
+  claim pieces.joined(all) == pieces.joined(old all)
+
+  if not all.any(piece => piece.kind == :word and piece.text.has('(')) { return }
+  for open in 0..all.size {
+    if not can_open(all, open) { continue }
+    close = brackets.find_close_past_words(all, open) else continue
+    for edit piece in all[open..close] {
+      if piece.kind == :word and could_lose_brackets(piece.text) { piece.kind = :name }
+    }
+  }
+}
+
+fn could_lose_brackets(word: Str) -> Bool {
+  word.has('(')
+    and symbol.parse(marks.remove(word)) is some(chord)
+    and chord.body is :playable(stack)
+    and Style.all.any(style => not naming.suffix(stack, style).has('('))
 }

@@ -18,7 +18,7 @@ type Reader {
   start: Depth? = none,    // a D.S., D.C. or Go with no "to" yet, which outlasts its brackets
 }
 
-pub fn keep(edit all: List<Piece>) {
+pub fn classify(edit all: List<Piece>) {
   claim pieces.joined(all) == pieces.joined(old all)
 
   if not all.any(piece => wording.is_keyword(piece.text, "to")) { return }
@@ -41,7 +41,7 @@ pub fn keep(edit all: List<Piece>) {
       if not has_bar and line.is_key_with_colon(all, at) {
         reader.key = reader.depth
       } else {
-        reader.keep_name(edit all[at])
+        reader.classify_word(edit all[at])
       }
     }
   }
@@ -76,7 +76,7 @@ fn Reader.close_bracket(edit self) {
   @depth -= 1
 }
 
-fn Reader.keep_name(edit self, edit piece: Piece) {
+fn Reader.classify_word(edit self, edit piece: Piece) {
   claim piece.text == (old piece).text
 
   // A word with an unclosed bracket needs its mark, or it could swallow a chord on the next run.

@@ -3,6 +3,7 @@
 // Nothing here depends on a chord's root or style, so a rewritten chart is read as its original
 // was.
 import unicode
+import ./brackets
 import ./chord_search
 import ./cues
 import ./jumps
@@ -23,12 +24,12 @@ pub fn read(text: Str) -> Line {
   if is_kept_whole(text) { return Line { pieces: [Piece { kind: :other, text }] } }
 
   var all = pieces.split(text)
-  jumps.keep(edit all)
+  jumps.classify(edit all)
   if pieces.has_bar(all) {
     // Cues come last, so that the "(minor)" or "(flat)" after a key still has its say.
     var line = judge(all)
-    cues.keep(edit line.pieces)
-    cues.prevent_new(edit line.pieces)
+    cues.classify(edit line.pieces)
+    cues.hold_chords_that_would_make_cues(edit line.pieces)
     return line
   }
 
@@ -143,7 +144,7 @@ fn Line.restore_suffixes(edit self) {
   claim pieces.joined(@pieces) == pieces.joined(old @pieces)
 
   for open in 0..@pieces.size {
-    close = cues.find_suffix_end(@pieces, open) else continue
+    close = brackets.find_suffix_end(@pieces, open) else continue
     for edit piece in @pieces[open..close] {
       if is_mode(piece.text) { piece.kind = :word }
     }
