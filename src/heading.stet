@@ -2,6 +2,7 @@
 //
 // Much more counts as a heading here than names a key in a part, so that none is passed over.
 import unicode
+import ./labels
 import ./line
 import ./marks
 import ./pieces { Piece }
@@ -9,7 +10,7 @@ import ./symbol
 import ./wording
 
 pub fn is_on(text: Str) -> Bool {
-  not line.is_comment(text) and split(marks.remove_all(text)) is not none
+  not labels.is_comment(text) and split(marks.remove_all(text)) is not none
 }
 
 // The text before and after the first "Key" that starts the line, or "Key:" or "Keys:" anywhere.
@@ -63,7 +64,7 @@ fn is_major(word: Str) -> Bool { word == "M" or word.lower_ascii() is "major" | 
 
 // A word that could be the rest of the key is no label, as in "Key: B b: slow and easy".
 fn is_label(all: [Piece], at: Int) -> Bool {
-  if not line.has_label_colon(all, at) { return false }
+  if not labels.has_colon(all, at) { return false }
   (start, _) = unicode.split_prefix_where(all[at].text, c => unicode.is_letter(c) or c.is_digit())
   symbol.parse("C{start}") is none
 }

@@ -7,8 +7,10 @@ import ./brackets
 import ./chord_search
 import ./cues
 import ./jumps
+import ./labels
 import ./marks
 import ./pieces { Piece }
+import ./prose
 import ./symbol
 import ./wording
 
@@ -21,7 +23,7 @@ pub data Line {
 pub fn read(text: Str) -> Line {
   claim pieces.joined(result.pieces) == text.bytes
 
-  if is_kept_whole(text) { return Line { pieces: [Piece { kind: :other, text }] } }
+  if labels.is_kept_whole(text) { return Line { pieces: [Piece { kind: :other, text }] } }
 
   var all = pieces.split(text)
   jumps.classify(edit all)
@@ -56,55 +58,33 @@ fn judge(take all: List<Piece>) -> Line {
 
   var line = Line { pieces: all }, key_at: Int? = none
   if find_key_heading(line.pieces) is some(last) {
-    line.keep_names(last + 1)
+    for edit piece in line.pieces[..last + 1] {
+      if piece.kind == :word { piece.kind = :name }
+    }
+
     key_at = line.find_key()
     if pieces.has_bar(line.pieces) { line.restore_suffixes() }
-  } else if find_label(line.pieces) is some(at) {
-    is_form = wording.is_keyword(line.pieces[at].text, "form") and not pieces.has_bar(line.pieces)
-    line.keep_names(if is_form { line.pieces.size } else { at + 1 })
+  } else {
+    labels.classify(edit line.pieces)
   }
 
-  line.keep_if_prose(key_at)
+  // The key is transposed whatever follows it, so it has no say in whether the rest is prose.
+  start = if key_at is some(at) { at + 1 } else { 0 }
+  line.passed_over =
+    prose.classify(edit line.pieces, start, word => key_at is not none and changes_key(word))
   if key_at is some(at) { line.find_key_changers(at) }
 
   line
-}
-
-fn Line.keep_if_prose(edit self, key_at: Int?) {
-  claim pieces.joined(@pieces) == pieces.joined(old @pieces)
-
-  // The key is transposed whatever follows it, so it has no say in whether the rest is prose.
-  rest = @pieces[if key_at is some(at) { at + 1 } else { 0 }..]
-  if pieces.has_bar(rest) { return }
-  words = rest.filter(piece => piece.kind == :word).map(piece => marks.remove(piece.text))
-
-  if not is_prose(words) and not is_prose(words + words_of_jumps(rest)) { return }
-
-  @passed_over = words.first_where(word => chord_search.has_any_symbol(word))
-  @keep_prose(is_after_key: key_at is not none)
-}
-
-// These are no chords, but the "the top" of "D.S. to the top" still counts as prose. A sign
-// doesn't, even if an old mark made a word of it.
-fn words_of_jumps(all: [Piece]) -> List<Str> {
-  words = all.filter(piece => piece.is_in_jump).map(piece => marks.remove(piece.text))
-  words.filter(word => not wording.is_keyword(word, "letter") and not pieces.is_sign(word))
-}
-
-// Takes each word before `end` as a name.
-fn Line.keep_names(edit self, end: Int) {
-  claim pieces.joined(@pieces) == pieces.joined(old @pieces)
-
-  for at, edit piece in @pieces {
-    if at < end and piece.kind == :word { piece.kind = :name }
-  }
 }
 
 // The last word of the "Key:" or "Key of" that starts the line, if it announces the key.
 fn find_key_heading(all: [Piece]) -> Int? {
   at = try all.find_where(piece => not piece.text.is_blank())
   if not wording.is_keyword(all[at].text, "key") { return none }
-  if find_label(all) == at or (is_key_with_colon(all, at) and not pieces.has_bar(all)) { return at }
+  if labels.find(all) == at or (is_key_with_colon(all, at) and not pieces.has_bar(all)) {
+    return at
+  }
+
   of = try find_next(all, at)
   if wording.is_keyword(all[of].text, "of") and is_before_symbol(all, of) { of } else { none }
 }
@@ -176,15 +156,6 @@ fn Line.find_key_changers(edit self, key_at: Int) {
 // "Key: E flat" and "Key: Bb concert" would be false once transposed, so those words get marked.
 const key_changers: List<Text> = ["flat", "sharp", "♭", "#", "♯", "concert"]
 
-fn Line.keep_prose(edit self, is_after_key: Bool) {
-  claim pieces.joined(@pieces) == pieces.joined(old @pieces)
-
-  for edit piece in @pieces {
-    is_about_key = piece.is_key or (is_after_key and changes_key(piece.text))
-    if piece.kind == :word and not is_about_key { piece.kind = :other }
-  }
-}
-
 fn changes_key(word: Str) -> Bool {
   wording.word_or_any_token(marks.remove(word).lower_ascii(), text => key_changers.has(text))
 }
@@ -205,60 +176,6 @@ pub fn ends_with_concert(text: Str) -> Bool {
 // Splits off the letters that end the text, if any do.
 pub fn split_last_word(text: Str) -> (Str, Str) {
   unicode.split_suffix_where(text, c => unicode.is_letter(c))
-}
-
-const whole_line_labels: List<Text> = ["title", "composer", "arranger"]
-
-fn is_kept_whole(text: Str) -> Bool {
-  is_comment(text)
-    or (unicode.trim(text).cut(':') is (label, some(_))
-      and whole_line_labels.any(known => wording.is_keyword(label, known)))
-}
-
-pub fn is_comment(text: Str) -> Bool { unicode.trim(text).starts_with("#") }
-
-// A label is a line's first word, if a colon follows it, as in "Intro: C7".
-fn find_label(all: [Piece]) -> Int? {
-  at = try all.find_where(piece => not piece.text.is_blank())
-  if all[at].kind == :word and has_label_colon(all, at) { at } else { none }
-}
-
-pub fn has_label_colon(all: [Piece], at: Int) -> Bool {
-  all.get(at + 1)?.text == ":" and (all.get(at + 2)?.text.is_blank() else true)
-}
-
-type Likeness =
-  | chord
-  | either    // A, Am or Go
-  | garbled   // only chords and signs, but unreadable, as Bb-Eb and "A." are
-  | wordless  // 120 or │
-  | english
-
-// Prose may hold a few words such as "A", "Am" and "Go", but nothing that could only be a chord.
-// It takes some English to outweigh a possible chord.
-fn is_prose(words: [Str]) -> Bool {
-  kinds = words.map(word => likeness(word))
-  not kinds.has(:chord)
-    and 2 * kinds.count(kind => kind == :either) < kinds.size
-    and (kinds.has(:english) or kinds.all(kind => kind == :wordless))
-}
-
-fn likeness(word: Str) -> Likeness {
-  if symbol.parse(word) is some(chord) {
-    is_triad = chord.body is :playable(stack) and stack.tones.size == 3 and chord.bass is none
-    return if is_triad { :either } else { :chord }
-  }
-
-  // These are probably mistyped chords, such as H7 or em, which should be marked.
-  if word.get(0) is some(first) and first.is_letter() and word.bytes.any(byte => byte.is_digit()) {
-    return :chord
-  }
-
-  if chord_search.has_symbol_and_count(word) { return :chord }
-  if chord_search.is_symbol_in_any_case(word) { return :either }
-  tokens = wording.tokens_in(word)
-  if tokens.is_empty() { return :wordless }
-  if chord_search.are_symbols_in_any_case(tokens) { :garbled } else { :english }
 }
 
 // The piece after this one, past any blanks and opening round brackets.
