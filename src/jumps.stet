@@ -1,6 +1,6 @@
 // Finds the jumps on a line, such as "Go to Coda" and "D.S. (no repeat) to A", and takes the words
 // after their "to" as names.
-import ./line
+import ./heading
 import ./marks
 import ./pieces { Piece }
 import ./sections
@@ -38,7 +38,7 @@ pub fn classify(edit all: List<Piece>) {
     } else if reader.start is not none and wording.is_keyword(word, "to") {
       reader.begin_jump()
     } else if reader.jump is not none and reader.key is none {
-      if not has_bar and line.is_key_with_colon(all, at) {
+      if not has_bar and heading.is_key_with_colon(all, at) {
         reader.key = reader.depth
       } else {
         reader.classify_word(edit all[at])
