@@ -34,5 +34,7 @@ pub fn find_suffix_end(all: [Piece], open: Int) -> Int? {
 // Whether only blanks stand between a chord and this piece. A key is no chord.
 fn follows_chord(all: [Piece], at: Int) -> Bool {
   before = all[..at].last_where(piece => not piece.text.is_blank()) else return false
-  before.kind == :word and not before.is_key and symbol.parse(marks.remove(before.text)) is not none
+  before.kind == :word
+    and not before.is_key()
+    and symbol.parse(marks.remove(before.text)) is not none
 }

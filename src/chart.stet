@@ -1,5 +1,6 @@
 // What the commands do with a whole chart.
 import ./grid { Cell, Row }
+import ./kept_words
 import ./key { Key }
 import ./line { Line }
 import ./line_breaks
@@ -9,7 +10,6 @@ import ./part { Part }
 import ./pieces { Piece }
 import ./report { Report }
 import ./respelling { Guide }
-import ./sections
 
 // Lists each symbol once for each name that it gets, in the order in which they first appear.
 pub fn list_notes(chart: Str, part: Part) -> Report {
@@ -19,7 +19,8 @@ pub fn list_notes(chart: Str, part: Part) -> Report {
 }
 
 fn find_entries(chart: Str, part: Part, edit warnings: Report) -> Set<Entry> {
-  // These are just the chords that `rewrite` arranges, each by the key that it has there.
+  // These are just the chords that `rewrite` arranges, each by the key that it has there, and the
+  // modifiers that it marks as unreadable.
   claim every entry: Entry {
     result.has(entry) == is_in_lines(entry, line_breaks.split(chart), part)
   }
@@ -40,12 +41,14 @@ fn find_entries(chart: Str, part: Part, edit warnings: Report) -> Set<Entry> {
         entries.has(entry) == (above.has(entry) or is_in(entry, found[..at], part, start))
       }
 
-      if piece.is_key { home = written_key(piece, part) }
-      if piece.kind == :word and not piece.is_key {
+      if piece.is_key() { home = written_key(piece, part) }
+      if piece.kind is :word | :key_modifier and not piece.is_key() {
         entries.add(Entry { written: marks.remove(piece.text), guide: guide_for(piece, home) })
       }
 
-      if piece.kind == :name { tell(piece, sections.write(piece), index + 1, edit warnings) }
+      if piece.kind is :kept(_) {
+        tell(piece, kept_words.write(piece), index + 1, edit warnings)
+      }
     }
   }
 
@@ -63,8 +66,8 @@ spec fn is_in(entry: Entry, found: [Piece], part: Part, start: Key?) -> Bool {
   last = found.last() else return false
   before = found[..found.size - 1]
   is_in(entry, before, part, start)
-    or (last.kind == :word
-      and not last.is_key
+    or (last.kind is :word | :key_modifier
+      and not last.is_key()
       and entry.written == marks.remove(last.text)
       and entry.guide == guide_for(last, key_after(before, part, start)))
 }
@@ -110,7 +113,7 @@ spec fn key_after_lines(lines: [Str], part: Part) -> Key? {
 
 spec fn key_after(found: [Piece], part: Part, start: Key?) -> Key? {
   last = found.last() else return start
-  if last.is_key {
+  if last.is_key() {
     written_key(last, part)
   } else {
     key_after(found[..found.size - 1], part, start)
@@ -118,9 +121,10 @@ spec fn key_after(found: [Piece], part: Part, start: Key?) -> Key? {
 }
 
 spec fn text_for(piece: Piece, part: Part, home: Key?) -> [u8] {
-  if piece.kind == :name { return sections.write(piece).text.bytes }
-  if piece.kind != :word { return piece.text.bytes }
+  if piece.kind is :kept(_) { return kept_words.write(piece).text.bytes }
+  if piece.kind is :bar | :other { return piece.text.bytes }
   written = marks.remove(piece.text)
+  if piece.kind == :key_modifier { return marks.write_unreadable(written).text.bytes }
   marks.write(written, part.arrange(written, guide_for(piece, home)), part.style).text.bytes
 }
 
@@ -129,7 +133,8 @@ spec fn any_needs_mark(found: [Piece]) -> Bool { found.any(piece => needs_mark(p
 spec fn needs_mark(piece: Piece) -> Bool {
   match piece.kind {
     :word => marks.is_needed(marks.remove(piece.text))
-    :name => sections.write(piece).problem is not none
+    :key_modifier => true
+    :kept(_) => kept_words.write(piece).problem is not none
     :bar | :other => false
   }
 }
@@ -156,13 +161,8 @@ fn rewrite_line(
     invariant report.has_marks == (old report.has_marks or any_needs_mark(found[..at]))
 
     match piece.kind {
-      :word | :name => {
-        marked = if piece.kind == :word {
-          arrange(piece, part, home)
-        } else {
-          sections.write(piece)
-        }
-
+      :word | :key_modifier | :kept(_) => {
+        marked = write_word(piece, part, home)
         tell(piece, marked, line_number, edit report)
         cell.add(piece.text, marked.text)
       }
@@ -173,7 +173,7 @@ fn rewrite_line(
       }
     }
 
-    if piece.is_key { home = written_key(piece, part) }
+    if piece.is_key() { home = written_key(piece, part) }
   }
 
   Row { cells, tail: cell.text }
@@ -188,15 +188,17 @@ fn read_line(text: Str, line_number: Int, edit report: Report) -> Line {
   found
 }
 
-fn arrange(word: Piece, part: Part, home: Key?) -> Marked {
+fn write_word(word: Piece, part: Part, home: Key?) -> Marked {
+  if word.kind is :kept(_) { return kept_words.write(word) }
   written = marks.remove(word.text)
+  if word.kind == :key_modifier { return marks.write_unreadable(written) }
   marks.write(written, part.arrange(written, guide_for(word, home)), part.style)
 }
 
 // A key is respelled by itself, and a chord by the key that it's in, if that's known.
 fn guide_for(word: Piece, home: Key?) -> Guide {
-  if word.is_key {
-    return if word.is_called_minor { :minor_chord } else { :own_notes }
+  if word.key is some(said) {
+    return if said.is_called_minor { :minor_chord } else { :own_notes }
   }
 
   if home is some(known) { :in_key(known) } else { :own_notes }

@@ -1,7 +1,5 @@
 import random
-import ./samples {
-  any_chart, any_tonic, for_many_songs, for_trumpet, glue, in_key, without_padding,
-}
+import ./samples { for_many_songs, for_trumpet, without_padding }
 import ./songbook
 
 test "only the chords change" {

@@ -2,7 +2,7 @@
 import ./brackets { brackets_and_bars }
 import ./marks
 import ./naming { Style }
-import ./pieces { Piece }
+import ./pieces { Doubts, Piece }
 import ./symbol
 
 // Which pieces are a cue's two brackets.
@@ -29,15 +29,15 @@ spec fn is_in_cue(all: [Piece], at: Int) -> Bool {
   }
 }
 
-// Takes the words of each cue as names, like those in square brackets.
+// The words of each cue are kept, like those in square brackets.
 pub fn classify(edit all: List<Piece>) {
   claim pieces.joined(all) == pieces.joined(old all)
 
   // A cue hides nothing before or after it.
   claim all.size == (old all).size
   claim every at, piece in old all {
-    if is_in_cue(old all, at) and can_be_name(piece) {
-      all[at].kind == :name and all[at].text == piece.text
+    if is_in_cue(old all, at) and can_be_kept(piece) {
+      all[at].kind is :kept(:in_cue(_)) and all[at].text == piece.text
     } else {
       all[at] == piece
     }
@@ -46,8 +46,8 @@ pub fn classify(edit all: List<Piece>) {
   found = find(all)
   for index, cue in found {
     invariant every at, piece in old all {
-      if found[..index].any(done => done.open < at < done.close) and can_be_name(piece) {
-        all[at].kind == :name and all[at].text == piece.text
+      if found[..index].any(done => done.open < at < done.close) and can_be_kept(piece) {
+        all[at].kind is :kept(:in_cue(_)) and all[at].text == piece.text
       } else {
         all[at] == piece
       }
@@ -61,8 +61,8 @@ fn classify_one(edit all: List<Piece>, cue: Cue) {
   claim pieces.joined(all) == pieces.joined(old all)
   claim all.size == (old all).size
   claim every at, piece in old all {
-    if cue.open < at < cue.close and can_be_name(piece) {
-      all[at].kind == :name and all[at].text == piece.text
+    if cue.open < at < cue.close and can_be_kept(piece) {
+      all[at].kind is :kept(:in_cue(_)) and all[at].text == piece.text
     } else {
       all[at] == piece
     }
@@ -70,16 +70,16 @@ fn classify_one(edit all: List<Piece>, cue: Cue) {
 
   runs_on = pieces.runs_into_word(all, cue.close)
   for edit piece in all[cue.open + 1..cue.close] {
-    if piece.kind is :word | :name and not piece.changes_key {
-      piece.kind = :name
-      piece.is_in_cue = true
-      piece.is_before_letter = piece.is_before_letter or runs_on
+    if piece.kind is :word | :kept(_) {
+      doubts = piece.kind.doubts()
+      is_before_letter = doubts.is_before_letter or runs_on
+      piece.kind = :kept(:in_cue(Doubts { ..doubts, is_before_letter }))
     }
   }
 }
 
-// The flat of "Key: E (flat)" stays a word, so that it's marked as unreadable.
-spec fn can_be_name(piece: Piece) -> Bool { piece.kind is :word | :name and not piece.changes_key }
+// The flat of "Key: E (flat)" stays a modifier, so that it's marked as unreadable.
+spec fn can_be_kept(piece: Piece) -> Bool { piece.kind is :word | :kept(_) }
 
 fn find(all: [Piece]) -> List<Cue> {
   claim every cue: Cue { result.has(cue) == is_cue(all, cue.open, cue.close) }
@@ -124,7 +124,7 @@ pub fn hold_chords_that_would_make_cues(edit all: List<Piece>) {
     if not can_open(all, open) { continue }
     close = brackets.find_close_past_words(all, open) else continue
     for edit piece in all[open..close] {
-      if piece.kind == :word and could_lose_brackets(piece.text) { piece.kind = :name }
+      if piece.kind == :word and could_lose_brackets(piece.text) { piece.kind = :kept(:held_chord) }
     }
   }
 }

@@ -7,7 +7,7 @@ import unicode
 import ./brackets
 import ./labels
 import ./marks
-import ./pieces { Piece }
+import ./pieces { KeyWording, Piece }
 import ./symbol
 import ./wording
 
@@ -47,14 +47,14 @@ pub fn classify(edit all: List<Piece>, end: Int) -> Int? {
   claim pieces.joined(all) == pieces.joined(old all)
 
   for edit piece in all[..end] {
-    if piece.kind == :word { piece.kind = :name }
+    if piece.kind == :word { piece.kind = :kept(:keyword) }
   }
 
   first = all.find_where(piece => piece.kind == :bar or is_word_but_no_mode(piece))
   key_at = if first is some(at) and all[at].kind == :word { first } else { none }
   if key_at is some(at) {
-    all[at].is_key = true
-    all[at].is_called_minor = find_next(all, at) is some(next) and says_minor(all[next].text)
+    is_called_minor = find_next(all, at) is some(next) and says_minor(all[next].text)
+    all[at].key = KeyWording { is_called_minor }
   }
 
   // This comes after the key is known, since brackets that follow a key are no chord's suffix.
@@ -108,10 +108,11 @@ pub fn classify_modifiers(edit all: List<Piece>, key_at: Int) {
   for edit piece in all[key_at..end] {
     if piece.kind != :word { continue }
     bare = marks.remove_all(piece.text)  // A cue would lose them all.
-    piece.changes_key = is_modifier(bare) or bare == "b"
+    if is_modifier(bare) or bare == "b" { piece.kind = :key_modifier }
   }
 
-  all[key_at].is_changed = all[key_at..end].any(piece => piece.changes_key)
+  has_modifier = all[key_at..end].any(piece => piece.kind == :key_modifier)
+  all[key_at].key = all[key_at].key.map(said => KeyWording { ..said, has_modifier })
 }
 
 // "Concert key: Bb" would be false once transposed, so its first word is marked. `before` is the
@@ -120,7 +121,7 @@ pub fn classify_concert_before_key(edit before: List<Piece>) {
   claim pieces.joined(before) == pieces.joined(old before)
 
   at = before.find_last_where(piece => not piece.text.is_blank()) else return
-  if ends_with_concert(marks.remove(before[at].text)) { before[at].kind = :word }
+  if ends_with_concert(marks.remove(before[at].text)) { before[at].kind = :key_modifier }
 }
 
 fn ends_with_concert(text: Str) -> Bool { wording.is_keyword(split_last_word(text).1, "concert") }
@@ -172,7 +173,7 @@ fn could_qualify(before: Str) -> Bool {
 
 // Whether the words after the key, up to a bar line or a label, say no more than major or minor.
 fn ends_plainly(all: [Piece], key_at: Int) -> Bool {
-  minor_at = if all[key_at].is_called_minor { find_next(all, key_at) } else { none }
+  minor_at = if all[key_at].key?.is_called_minor == true { find_next(all, key_at) } else { none }
   for at in key_at + 1..all.size {
     if all[at].kind == :bar or is_label(all, at) { break }
     if at != minor_at and not says_only(all[at].text, word => is_major(word)) { return false }

@@ -1,9 +1,8 @@
-// Finds the jumps on a line, such as "Go to Coda" and "D.S. (no repeat) to A", and takes the words
-// after their "to" as names.
+// Finds the jumps on a line, such as "Go to Coda" and "D.S. (no repeat) to A". The words after
+// their "to" are kept, as sections' names are.
 import ./heading
 import ./marks
-import ./pieces { Piece }
-import ./sections
+import ./pieces { Doubts, Piece }
 import ./wording
 
 // How many brackets are open.
@@ -33,7 +32,7 @@ pub fn classify(edit all: List<Piece>) {
     } else if word is ")" | "]" {
       reader.close_bracket()
     } else if could_start_jump(all, at) {
-      if all[at].kind == :word { all[at].kind = :name }  // Go would be a chord.
+      if all[at].kind == :word { all[at].kind = :kept(:keyword) }  // Go would be a chord.
       reader.start = reader.start else reader.depth
     } else if reader.start is not none and wording.is_keyword(word, "to") {
       reader.begin_jump()
@@ -79,14 +78,14 @@ fn Reader.close_bracket(edit self) {
 fn Reader.classify_word(edit self, edit piece: Piece) {
   claim piece.text == (old piece).text
 
+  is_section = wording.is_section_letter(marks.remove(piece.text))
+  doubts = Doubts { ..piece.kind.doubts(), is_after_target: is_section and @unnamed is none }
+  if is_section { @unnamed = none }
+
   // A word with an unclosed bracket needs its mark, or it could swallow a chord on the next run.
   if piece.kind == :word and piece.text.count("(") <= piece.text.count(")") {
-    piece.kind = :name
-    piece.is_in_jump = true
-  }
-
-  if wording.is_section_letter(marks.remove(piece.text)) {
-    piece.is_after_target = @unnamed is none
-    @unnamed = none
+    piece.kind = :kept(:in_jump(doubts))
+  } else if piece.kind is :kept(:name(_)) {
+    piece.kind = :kept(:name(doubts))
   }
 }

@@ -43,10 +43,11 @@ pub spec fn Key.has_semitones(self, semitones: Int) -> Bool {
 
 // The key that this word of a chart names, as it's written there, or none if it's in doubt.
 pub fn named_by(word: Piece) -> Key? {
+  said = try word.key
   chord = try symbol.parse(marks.remove(word.text))
   :playable(stack) = chord.body else return none
 
-  // A key that's kept as a name, as one in a cue is, may not be the key of the chords around it.
-  if word.is_changed or word.kind == :name { return none }
-  Key { tonic: chord.root, is_minor: stack.has(:minor_third) or word.is_called_minor }
+  // A key that's kept, as one in a cue is, may not be the key of the chords around it.
+  if said.has_modifier or word.kind is :kept(_) { return none }
+  Key { tonic: chord.root, is_minor: stack.has(:minor_third) or said.is_called_minor }
 }

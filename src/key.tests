@@ -17,7 +17,7 @@ test "nothing else is a key on the command line" {
 
 // The keys that a line names, with ? for one that's in doubt.
 fn keys_in(text: Str) -> Text {
-  words = line.read(text).pieces.filter(piece => piece.is_key)
+  words = line.read(text).pieces.filter(piece => piece.is_key())
   words.map(word => if named_by(word) is some(key) { "{key}" } else { "?" }).join(" ")
 }
 

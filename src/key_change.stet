@@ -54,7 +54,7 @@ pub fn find(chart: Str, from: Horn, new_key: Key) -> KeyChange {
   for index, text in line_breaks.split(chart) {
     if not heading.is_on(text) { continue }
     all = line.read(text).pieces
-    at = all.find_where(piece => piece.is_key) else fail Refusal.unclear(index + 1)
+    at = all.find_where(piece => piece.is_key()) else fail Refusal.unclear(index + 1)
     old_key =
       key.named_by(all[at]) else fail Refusal.in_doubt(index + 1, marks.remove(all[at].text))
     if not heading.is_understood(all, at) { fail Refusal.unclear(index + 1) }
@@ -68,6 +68,6 @@ pub fn find(chart: Str, from: Horn, new_key: Key) -> KeyChange {
 // The key of the first heading, if it's sure. No later line has any say.
 spec fn first_key(lines: [Str]) -> Key? {
   all = line.read(try lines.first_where(text => heading.is_on(text))).pieces
-  at = try all.find_where(piece => piece.is_key)
+  at = try all.find_where(piece => piece.is_key())
   if heading.is_understood(all, at) { key.named_by(all[at]) } else { none }
 }

@@ -1,6 +1,6 @@
 // Reads what starts a line: a label such as "Intro:" or "Title:", or the # of a comment.
 import unicode
-import ./pieces { Piece }
+import ./pieces { Doubts, Piece }
 import ./wording
 
 const whole_line_labels: List<Text> = ["title", "composer", "arranger"]
@@ -21,7 +21,7 @@ pub fn classify(edit all: List<Piece>) {
   is_form = wording.is_keyword(all[at].text, "form") and not pieces.has_bar(all)
   end = if is_form { all.size } else { at + 1 }
   for edit piece in all[at..end] {
-    if piece.kind == :word { piece.kind = :name }
+    if piece.kind == :word { piece.kind = :kept(:name(Doubts {})) }
   }
 }
 

@@ -9,7 +9,7 @@ import ./pieces { Piece }
 import ./prose
 
 pub data Line {
-  pieces: List<Piece>,  // Each `:word` among them is meant as a chord.
+  pieces: List<Piece>,
   // A word that could be a chord, on a line that was taken as prose.
   passed_over: Str? = none,
 }

@@ -50,3 +50,22 @@ test "a slash chord or a contradictory one is unmistakable" {
 test "a line that's half chords is music, so that no chord is left in the wrong key" {
   expect chords("F vamp") == ["F", "vamp"]
 }
+
+fn kind_of(word: Str, text: Str) -> pieces.Kind? {
+  read(text).pieces.first_where(piece => piece.text == word)?.kind
+}
+
+test "a kept word says why it's kept" {
+  sure = pieces.Doubts {}
+  expect kind_of("A", each("[A]", "A: F7", "Form: A", "D.S. to [A]")) == :kept(:name(sure))
+  expect kind_of("A", "D.S. to A") == :kept(:in_jump(sure))
+  expect kind_of("A", each("| (or A) |", "| (go to A) |")) == :kept(:in_cue(sure))
+  expect kind_of("Go", "Go to A") == :kept(:keyword)
+  expect kind_of("of", "Key of F") == :kept(:keyword)
+  expect kind_of("C7(b9)", "| (or C7(b9)) |") == :kept(:held_chord)
+}
+
+test "a word that changes a key's meaning is a modifier, even in a cue or before the heading" {
+  text = each("Key: F concert", "Key: F (concert) | F |", "Slow, concert key: F", "Key: concert")
+  expect kind_of("concert", text) == :key_modifier
+}

@@ -20,11 +20,7 @@ pub fn write(written: Str, reading: Symbol?, style: Style) -> Marked {
     some(known) => result.text == "{known.name(style)}<!>"
   }
 
-  chord = reading else return Marked {
-    text: "{written}{unreadable_mark}",
-    problem: "unreadable, so left as it was",
-  }
-
+  chord = reading else return write_unreadable(written)
   match chord.body {
     :playable(_) => Marked { text: chord.name(style), problem: none }
     :contradictory(_, reason) => Marked {
@@ -32,6 +28,12 @@ pub fn write(written: Str, reading: Symbol?, style: Style) -> Marked {
       problem: "contradictory: {reason}",
     }
   }
+}
+
+pub fn write_unreadable(written: Str) -> Marked {
+  claim result.text == "{written}<?>" and result.problem is not none
+
+  Marked { text: "{written}{unreadable_mark}", problem: "unreadable, so left as it was" }
 }
 
 // For a word that's kept as it was, though it may be a chord.

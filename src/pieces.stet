@@ -3,23 +3,48 @@ import scan { Scanner }
 import unicode
 import ./counts
 
+// What a piece is taken as, which decides how it's written. Most words start as a `:word`, until a
+// pass finds that they're something else.
 pub type Kind =
   | bar
-  | word
-  | name  // a word that stands where a section's name could, and so is never transposed
-  | other
+  | word          // meant as a chord symbol, so it's rewritten, or marked if it can't be read
+  | key_modifier  // the flat of "Key: E flat" or the Concert of "Concert key:", which is marked
+  | kept(Reason)  // never transposed, but marked if it may be meant as a chord
+  | other         // a blank, a bracket, a sign or prose, which is copied
+
+// Why a word is kept.
+pub type Reason =
+  | name(Doubts)     // it's in square brackets, a label or a "Form:" line
+  | in_jump(Doubts)  // it follows a jump's "to", and isn't in square brackets
+  | in_cue(Doubts)   // it's in a cue, such as "(2nd time only)"
+  | keyword          // it starts a jump or announces a key, as in "Go to" and "Key of"
+  | held_chord       // it's the C7(b9) of "(or C7(b9))", which would make a cue if rewritten
+
+// What suggests that a section's letter is meant as a chord.
+pub data Doubts {
+  is_before_letter: Bool = false,  // its brackets run into a word, as in [F]saints
+  is_after_target: Bool = false,   // its jump already has a section, as in "D.S. to A F"
+}
+
+// What the words after a key say of it.
+pub data KeyWording {
+  is_called_minor: Bool,       // as in "Key: B minor" and "Key: B (minor)"
+  has_modifier: Bool = false,  // as in "Key: E flat"
+}
 
 pub data Piece {
   kind: Kind,
   text: Str,
-  is_key: Bool = false,  // whether it's the Bb of "Key: Bb", which is transposed but not played
-  is_called_minor: Bool = false,  // whether it's the B of "Key: B minor" or "Key: B (minor)"
-  is_changed: Bool = false,  // whether it's the E of "Key: E flat"
-  changes_key: Bool = false,  // whether it's the flat of "Key: E flat"
-  is_in_cue: Bool = false,  // whether it's a word of a cue, such as "(2nd time only)"
-  is_in_jump: Bool = false,  // whether it's a name only because it follows a jump's "to"
-  is_after_target: Bool = false,  // whether it's the F of "D.S. to A F"
-  is_before_letter: Bool = false,  // whether it's in brackets that run into a word, as in [F]saints
+  key: KeyWording? = none,  // for the word that a heading announces, such as the Bb of "Key: Bb"
+} where key is none or kind is :word | :key_modifier | :kept(:in_cue(_) | :held_chord)
+
+pub fn Piece.is_key(self) -> Bool { @key is not none }
+
+pub fn Kind.doubts(self) -> Doubts {
+  match self {
+    :kept(:name(doubts) | :in_jump(doubts) | :in_cue(doubts)) => doubts
+    :kept(:keyword | :held_chord) | :bar | :word | :key_modifier | :other => Doubts {}
+  }
 }
 
 const bar_signs = ascii_set("|:")
@@ -62,9 +87,7 @@ fn find_bracketed(edit all: List<Piece>) {
     if all[start].text != "[" { continue }
     is_before_letter = runs_into_word(all, end)
     for edit piece in all[start..end] {
-      if piece.kind == :word {
-        piece = Piece { kind: :name, text: piece.text, is_before_letter }
-      }
+      if piece.kind == :word { piece.kind = :kept(:name(Doubts { is_before_letter })) }
     }
   }
 }

@@ -25,7 +25,8 @@ pub fn classify(edit all: List<Piece>, start: Int, is_spared: fn(Str) -> Bool) -
 // These are no chords, but the "the top" of "D.S. to the top" still counts as prose. The "letter"
 // of "D.S. to letter A" doesn't, and nor does a sign, even if an old mark made a word of it.
 fn words_of_jumps(all: [Piece]) -> List<Str> {
-  words = all.filter(piece => piece.is_in_jump).map(piece => marks.remove(piece.text))
+  in_jumps = all.filter(piece => piece.kind is :kept(:in_jump(_)))
+  words = in_jumps.map(piece => marks.remove(piece.text))
   words.filter(word => not wording.is_keyword(word, "letter") and not pieces.is_sign(word))
 }
 

@@ -76,11 +76,11 @@ test "a symbol that gets one name in two keys is listed once" {
     == "G#7  Ab7  Ab C Eb Gb\nG#7  G#7  G# B# D# F#\n"
 }
 
-// The words of a chart that are meant as chords, in order, with their marks.
+// The words of a chart that `notes` should list, in order, with their marks.
 fn chords_in(chart: Str) -> List<Text> {
   line_breaks.split(chart).flat_map(text => {
-    words = line.read(text).pieces.filter(piece => piece.kind == :word and not piece.is_key)
-    words.map(piece => "{piece.text}")
+    words = line.read(text).pieces.filter(piece => piece.kind is :word | :key_modifier)
+    words.filter(piece => not piece.is_key()).map(piece => "{piece.text}")
   })
 }
 

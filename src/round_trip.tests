@@ -12,10 +12,10 @@ import ./part { Part }
 import ./samples { any_chart, any_tonic, chart_from, in_key }
 import ./symbol
 
-// What each word that's meant as a chord is read as, in order.
+// What each word that's meant as a chord or modifies a key is read as, in order.
 fn readings(chart: Str) -> List<symbol.Symbol?> {
   line_breaks.split(chart).flat_map(text => {
-    words = line.read(text).pieces.filter(piece => piece.kind == :word)
+    words = line.read(text).pieces.filter(piece => piece.kind is :word | :key_modifier)
     words.map(piece => symbol.parse(marks.remove(piece.text)))
   })
 }
