@@ -42,12 +42,12 @@ fn find_entries(chart: Str, part: Part, edit warnings: Report) -> Set<Entry> {
       }
 
       if piece.is_key() { home = written_key(piece, part) }
-      if piece.kind is :word | :key_modifier and not piece.is_key() {
-        entries.add(Entry { written: marks.remove(piece.text), guide: guide_for(piece, home) })
-      }
-
-      if piece.kind is :kept(_) {
-        tell(piece, kept_words.write(piece), index + 1, edit warnings)
+      match piece.kind {
+        :word | :key_modifier => if not piece.is_key() {
+          entries.add(Entry { written: marks.remove(piece.text), guide: guide_for(piece, home) })
+        }
+        :kept(_) => tell(piece, kept_words.write(piece), index + 1, edit warnings)
+        :bar | :other => {}
       }
     }
   }

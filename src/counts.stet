@@ -5,13 +5,15 @@ const times_signs: List<Text> = ["x", "X", "×"]
 
 // Whether the word is just a count. Only a small x will do here, so that X2 is marked.
 pub fn is_count(word: Str) -> Bool {
-  strip_last_count(word, "x") == "" or strip_first_count(word, "x") == ""
+  if word.starts_with("x") { return strip_last_count(word, "x") == "" }
+  word.ends_with("x") and strip_first_count(word, "x") == ""
 }
 
 // The F7 of F7x4, if the word ends with this sign and then a number.
 pub fn strip_last_count(word: Str, times: Str) -> Str? {
-  start = word.trim_end_chars(digits)
-  if start.size == word.size { none } else { start.strip_suffix(times) }
+  var end = word.size
+  while end > 0 and word[end - 1].is_digit() { end -= 1 }
+  if end == word.size { none } else { word[..end].strip_suffix(times) }
 }
 
 // The F7 of 4xF7, if the word starts with a number and then this sign.
