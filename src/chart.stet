@@ -67,7 +67,7 @@ spec fn is_in(entry: Entry, found: [Piece], part: Part, start: Key?) -> Bool {
   before = found[..found.size - 1]
   is_in(entry, before, part, start)
     or (last.kind is :word | :key_modifier
-      and not last.is_key()
+      and last.key is none
       and entry.written == marks.remove(last.text)
       and entry.guide == guide_for(last, key_after(before, part, start)))
 }
@@ -113,7 +113,7 @@ spec fn key_after_lines(lines: [Str], part: Part) -> Key? {
 
 spec fn key_after(found: [Piece], part: Part, start: Key?) -> Key? {
   last = found.last() else return start
-  if last.is_key() {
+  if last.key is not none {
     written_key(last, part)
   } else {
     key_after(found[..found.size - 1], part, start)

@@ -9,7 +9,6 @@ import ./wording
 
 pub fn write(word: Piece) -> Marked {
   spec bare = unmarked(word)
-  spec doubts = word.kind.doubts()
 
   // Only its mark may change, and it gets one new mark or none.
   claim if result.problem is none {
@@ -19,7 +18,7 @@ pub fn write(word: Piece) -> Marked {
   }
 
   claim if could_name_section(bare) {
-    (result.problem is not none) == (doubts.is_before_letter or doubts.is_after_target)
+    (result.problem is not none) == has_doubts(word)
   } else if symbol.parse(bare) is not none and bare != "Do" and bare != "Go" {
     result.problem is not none
   } else {
@@ -28,7 +27,8 @@ pub fn write(word: Piece) -> Marked {
 
   written = unmarked(word)
   is_doubtful = if wording.is_section_letter(written) {
-    word.kind.doubts().is_before_letter or word.kind.doubts().is_after_target
+    doubts = word.kind.doubts()
+    doubts.is_before_letter or doubts.is_after_target
   } else {
     chord_search.has_sure_chord(written)
   }
@@ -48,4 +48,9 @@ fn is_in_cue(word: Piece) -> Bool { word.kind is :kept(:in_cue(_)) }
 
 spec fn could_name_section(word: Str) -> Bool {
   (word.size == 1 or (word.size == 2 and '1' <= word[1] <= '4')) and 'A' <= word[0] <= 'G'
+}
+
+spec fn has_doubts(word: Piece) -> Bool {
+  word.kind is :kept(:name(doubts) | :in_jump(doubts) | :in_cue(doubts))
+    and (doubts.is_before_letter or doubts.is_after_target)
 }

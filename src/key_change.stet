@@ -68,6 +68,6 @@ pub fn find(chart: Str, from: Horn, new_key: Key) -> KeyChange {
 // The key of the first heading, if it's sure. No later line has any say.
 spec fn first_key(lines: [Str]) -> Key? {
   all = line.read(try lines.first_where(text => heading.is_on(text))).pieces
-  at = try all.find_where(piece => piece.is_key())
+  at = try all.find_where(piece => piece.key is not none)
   if heading.is_understood(all, at) { key.named_by(all[at]) } else { none }
 }
