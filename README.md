@@ -133,23 +133,69 @@ line. Nothing in them is transposed or restyled.
   A section name or `Co` isn't, so `[Ax2]`, `[A-section]` and `Co-writer:` get no mark.
 - `Do`, `Go` and words that aren't chords get no mark.
 
-**Limits.** The text can't always settle what's meant, so check a part for these:
+## Limits
 
-- A lone `A` or `Go` on a line is transposed, with no mark.
-- `[F]`, `Form: F blues` and a key on a title's line stay as written, with no mark. So does a typo
-  that's alone on its line, such as `Gmim`, or that stands where a section's name could.
+The text can't always settle what's meant, and some of these are bugs that haven't been mended yet.
+Unless it says otherwise, each happens with no mark and no warning, so check a part for them. "The
+trumpet" means `chart --to Bb`.
+
+**Symbols**
+
+- An added flat 3rd takes away the major 3rd, so `C7(addb3)` becomes `Cm7` and `Caddb3` becomes `Cm`.
+- A sign before a 7 in brackets is guessed at, so `C(+7)` becomes `Cmaj7` and `C(-7)` becomes `C7`.
+- A hyphen can be taken as a flat, so `Cm-9` becomes `Cm(b9)`, and `C6-9` becomes `C6b9`.
+- A count of beats is taken as a tone, so the trumpet gets `G7(add2)` for `F7(2)`.
+- `C7Δ` and `C-7Δ` are marked as contradictory, though `C7M` and `C9Δ` are read with a major 7th.
+
+**Text that's taken as a chord**
+
+- A lone `A` or `Go` on a line is transposed.
+- The name Dom is read as a diminished chord, so the trumpet gets `Solo: Edim` for `Solo: Dom`.
+- Prose after `key:` can be taken as a key, so the trumpet gets `The key: Edim not rush` for
+  `The key: Do not rush`.
+
+**Chords that stay in the old key**
+
+- A chord that could be a section name stays as written wherever a name could stand. That's the `F` of
+  `Oh when the [F] saints`, `[F-vamp]`, `Form: F blues`, `D.S. to Coda F` and the cue `(or F)`. For
+  the last, write `(or) (F)`, which is transposed.
+- A typo such as `Gmim` stays as written if it's alone on its line, or stands where a name could.
 - A possible chord in prose, as in `Bb vamp until cue`, stays as written, and only gets a warning.
-- A chord that could be a section name stays as written, with no mark, in a cue or as the first in a
-  jump. That's the `F` of `(or F)`, `[F-vamp]` and `D.S. to Coda F`. Write `(or) (F)`, which is
-  transposed.
-- Only the chord just before them stops brackets from being a cue, so `C7/// (b9)` and `(C7) (b9)` get
-  no mark.
-- A section's letter anywhere but the four places is a chord, as in `To B` and the heading `(A)`.
+- A row of bars that starts with `#`, such as `#1 | F7 | Bb7 |`, is a comment.
+- Only the chord just before them stops brackets from being a cue, so the `(b9)` of `C7/// (b9)` and
+  `(C7) (b9)` is copied as one.
+
+**Section names that are transposed**
+
+- A section's letter anywhere but the four places is a chord. The trumpet gets `To C#` for `To B`, and
+  `(B)` and `Badd2` for `(A)` and `A2`.
+- That includes a label that doesn't start its line, or that runs into a bar line, such as the `A` of
+  `(slow) A: | F |` and `A:|: F7 :|`.
+- It also includes a form that has repeat signs, as in `Form: |: A B :|`, or that's on the line below
+  its `Form:`.
+- On a `Form:` line, the sections after a change of key are taken as chords. The trumpet gets
+  `Form: A B (new key: F) B C#` for `Form: A B (new key: Eb) A B`.
+- Square brackets that hold other square brackets or a bar line hold no names. The trumpet gets
+  `[B [solos]]` for `[A [solos]]`, and `[B | x2]` for `[A | x2]`.
+
+**Keys**
+
+- A key stays as written on a title's line or in square brackets, as in `Title: Two  Key: Ab`,
+  `[Key: F]` and `Key: [F]`. So if a set list has that title after a tune in E, `--respell` names its
+  chords from E, and `Ab` becomes `G#`.
 - Without `--key`, a heading that's only partly understood may get no mark. The trumpet gets
-  `Key: C# [minor]`, which is taken as major, and `Key: C (2 flats)`.
+  `Key: C (2 flats)` for `Key: Bb (2 flats)`, and `Key: C [concert]` for `Key: Bb [concert]`.
+- `Key: B [minor]`, `Key: B, minor` and `Key: B harmonic minor` are taken as major, so with `--respell`
+  the trumpet gets `Db` for each, and not `C#`.
+- `notes` lists `A minor` as A major if it's on a key's line, as in `Key: C major / A minor` and
+  `Key: C | C | A minor |`.
 - `--key` can't tell prose from a key if it meets the three conditions, as `Key: Do` does. It doesn't
   see a heading that's worded another way, such as `In Bb` or `(Key of Bb)`, and starts from a later one.
-- Bugs 10 to 16 in REVIEWS.md are still open.
+
+**Layout**
+
+- Lining up a column can split the bar line `[|`. If `| F7 [| C |` stands above `| Bm7 | C |`, the
+  trumpet gets `| G7 [ | D |`.
 
 ## What's proved, and what's tested
 
@@ -158,7 +204,7 @@ The numbers are those of the rules in NOTES.md.
 **Reading a chart is only tested.** That means splitting it into lines and words, and deciding which
 words are chords, keys, section names or prose. The proofs start from those decisions, so a wrong one
 can give a wrong part with no mark. A chord that's taken as text stays in the old key, and text that's
-taken as a chord is transposed. REVIEWS.md has examples. The tests generate charts from known signs,
+taken as a chord is transposed. The limits above have examples. The tests generate charts from known signs,
 sections, keys, titles, cues, jumps and chords, and compare them with what they should become.
 
 **What a symbol means (5, 6).** Proved, once a symbol has been read as terms such as "minor" and
