@@ -1,8 +1,8 @@
 // Reads headings. A heading is a "Key" that starts a line, or a "Key:" or "Keys:" anywhere.
 //
-// Some headings announce a key, which is then transposed with the chords, and the first half of
-// this file finds it. The second half is for --key, to which every heading counts, so that none is
-// passed over.
+// Some headings announce a key, which is then transposed with the chords, and the first part of
+// this file finds it. The rest is for --key, to which every heading counts, so that none is passed
+// over.
 import unicode
 import ./brackets
 import ./labels
@@ -130,6 +130,8 @@ fn ends_with_concert(text: Str) -> Bool { wording.is_keyword(split_last_word(tex
 fn split_last_word(text: Str) -> (Str, Str) {
   unicode.split_suffix_where(text, c => unicode.is_letter(c))
 }
+
+// The rest of this file is for --key.
 
 // Whether the line has a heading, even one that announces no key.
 pub fn is_on(text: Str) -> Bool {
